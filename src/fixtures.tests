@@ -5,8 +5,9 @@
 //     yard +--M-- b --L-- e --S--+ wall
 //          |      M       S      |
 //          '--L-- c --S-- f --M--'
+import ./game { Game, Move }
 import ./site { Gap, Length }
-import ./timber { Timber }
+import ./timber { Plank, Timber }
 
 pub fn timber_with(laid: [(Gap, Length)]) -> Timber {
   var timber = Timber.new([
@@ -27,3 +28,13 @@ pub fn timber_with(laid: [(Gap, Length)]) -> Timber {
   for (gap, length) in laid { timber.move_plank(length, :rack, :laid(gap)) }
   timber
 }
+
+pub fn game_after(laid: [(Gap, Length)], moves: [Move]) -> Game {
+  var game = Game.new(timber_with(laid))
+  for move in moves { game.play(move) }
+  game
+}
+
+pub fn lift(length: Length, gap: Gap) -> Move { :lift(Plank { length, place: :laid(gap) }) }
+
+pub fn lift_from_rack(length: Length) -> Move { :lift(Plank { length, place: :rack }) }

@@ -1,7 +1,7 @@
 // Lays out a new site from a seed.
 import random
 import ./site { Gap, Length, gap_count }
-import ./timber { Timber }
+import ./timber { Timber, plank_count }
 
 const columns: [[Gap; 3]; 3] = [
   [:yard_a, :yard_b, :yard_c],
@@ -19,18 +19,17 @@ const planks_laid = 5
 pub fn from_seed(seed: Int) -> Timber {
   var rng = random.new(seed)
   var timber = Timber.new(draw_gap_lengths(edit rng))
-  for plank in rng.sample(timber.planks, planks_laid).sorted_by(plank => Int(plank.length)) {
-    // The short planks go first, so longer ones haven't taken the few gaps that they can reach.
+
+  // The short planks go first, before longer ones take the few gaps that they can reach.
+  for index in rng.sample(List.filled_by(plank_count, i => i), planks_laid).sorted() {
+    plank = timber.planks[index]
     gaps = Gap.all.filter(gap => {
       not gap.touches(:wall)
         and timber.count_at(:laid(gap)) == 0
         and plank.length.reaches(timber.gap_length(gap))
     })
 
-    gap = rng.choice(gaps) else panic("two columns have enough gaps for any five planks")
-
-    // allow(slow-guard): it looks at seven planks, once in a game.
-    timber.move_plank(plank.length, :rack, :laid(gap))
+    timber.move_plank(plank.length, plank.place, :laid(gaps[rng.below(gaps.size)]))
   }
 
   timber

@@ -36,7 +36,7 @@ pub type Timber {
       and every i in 0..plank_count { @planks[i].length == (old @planks)[i].length }
   }
 
-// All the planks start on the rack.
+// All the planks start on the rack, and are kept in order of length.
 pub fn Timber.new(gap_lengths: [Length; gap_count]) -> Timber {
   short = Plank { length: :short, place: :rack }
   medium = Plank { length: :medium, place: :rack }
@@ -82,8 +82,8 @@ pub fn Timber.has_room(self, place: Place) -> Bool {
 }
 
 pub fn Timber.move_plank(edit self, length: Length, from: Place, to: Place) {
-  require @has(length, from) and @has_room(to)
-  require if to is :laid(gap) { length.reaches(@gap_length(gap)) }
+  proved require @has(length, from) and @has_room(to)
+  proved require if to is :laid(gap) { length.reaches(@gap_length(gap)) }
 
   // One plank moves, and the rest stay where they are.
   claim any moved in 0..plank_count {
