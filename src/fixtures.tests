@@ -38,3 +38,13 @@ pub fn game_after(laid: [(Gap, Length)], moves: [Move]) -> Game {
 pub fn lift(length: Length, gap: Gap) -> Move { :lift(Plank { length, place: :laid(gap) }) }
 
 pub fn lift_from_rack(length: Length) -> Move { :lift(Plank { length, place: :rack }) }
+
+// A road that bears three bricks, by way of a, d and e, and a spur to b. The long planks are left
+// on the rack.
+pub const road: List<(Gap, Length)> = [
+  (:yard_a, :short),
+  (:a_d, :medium),
+  (:d_e, :medium),
+  (:e_wall, :short),
+  (:yard_b, :medium),
+]

@@ -1,8 +1,9 @@
 // The rules. A game only changes through `Game.play`, whoever is playing.
-import ./site { Gap, Length, Spot }
+import ./site { Gap, Length, Spot, gap_between }
 import ./timber { Plank, Side, Timber, plank_count }
 
 pub const full_stack = 12
+pub const full_barrow = 6
 
 pub data Builder {
   spot: Spot = :yard,
@@ -13,9 +14,35 @@ pub data Builder {
   turns_spent: Size = 0,
 }
 
-pub type Move = lift(Plank) | lay(Gap)
+// The most bricks that can be loaded, in the yard.
+pub fn Builder.largest_load(self) -> Int { min(@pile, full_barrow) }
+
+// A barrow is tipped out at either bank, and stays loaded on a support.
+fn Builder.arrive(edit self, spot: Spot) {
+  @spot = spot
+  if spot == :yard { @pile += replace(edit @barrow, 0) }
+  if spot == :wall { @stack += replace(edit @barrow, 0) }
+}
+
+spec fn has_every_brick(builder: Builder) -> Bool {
+  builder.pile + builder.barrow + builder.stack == 12
+    and builder.pile >= 0
+    and builder.stack >= 0
+    and 0 <= builder.barrow <= if builder.spot.is_support() { 6 } else { 0 }
+}
+
+// A route lists every spot on the way, from the one where the barrow stands.
+pub type Move = wheel(route: List<Spot>, bricks: Int) | lift(Plank) | lay(Gap)
 
 pub type Refusal =
+  | game_over
+  | not_a_journey
+  | load_out_of_range(largest: Int)
+  | load_is_fixed(bricks: Int)
+  | not_neighbors(Spot, Spot)
+  | no_span(Gap)
+  | too_heavy(Gap, capacity: Int)
+  | blocked(Spot)
   | hands_full
   | no_such_plank
   | in_use
@@ -29,6 +56,12 @@ pub type Game {
   pub readonly ruby: Builder,
   pub readonly otto: Builder,
 }
+  // No brick vanishes or appears.
+  claim has_every_brick(@ruby) and has_every_brick(@otto)
+  // A support holds one barrow.
+  claim @ruby.spot != @otto.spot or not @ruby.spot.is_support()
+  // There's only ever one winner.
+  claim @ruby.stack < 12 or @otto.stack < 12
   // No plank vanishes or appears, and the site stays as it is.
   claim every method {
     @timber.gap_lengths == (old @timber).gap_lengths
@@ -46,12 +79,53 @@ pub fn Game.mover(self) -> Side {
   if @ruby.turns_spent <= @otto.turns_spent { :ruby } else { :otto }
 }
 
+pub fn Game.winner(self) -> Side? {
+  claim every side: Side { (result == side) == (@builder(side).stack == 12) }
+
+  Side.all.first_where(side => @builder(side).stack == full_stack)
+}
+
 // Returns why the mover can't make this move, or none if they can.
 pub fn Game.refusal(self, move: Move) -> Refusal? {
+  if @winner() is not none { return :game_over }
+
   match move {
+    :wheel(route, bricks) => @load_refusal(bricks) else @route_refusal(route, bricks)
     :lift(plank) => @lift_refusal(plank)
     :lay(gap) => @lay_refusal(gap)
   }
+}
+
+pub fn Game.load_refusal(self, bricks: Int) -> Refusal? {
+  builder = @builder(@mover())
+  if builder.spot == :yard {
+    largest = builder.largest_load()
+    if 0 <= bricks <= largest { none } else { :load_out_of_range(largest) }
+  } else {
+    if bricks == builder.barrow { none } else { :load_is_fixed(builder.barrow) }
+  }
+}
+
+fn Game.route_refusal(self, route: [Spot], bricks: Int) -> Refusal? {
+  start = @builder(@mover()).spot
+  if route.first() != start or route.last() == start { return :not_a_journey }
+
+  for i in 1..route.size {
+    if @step_refusal(route[i - 1], route[i], bricks) is some(refusal) { return refusal }
+  }
+
+  none
+}
+
+// Returns why the mover can't wheel these bricks over one gap, or none if they can.
+pub fn Game.step_refusal(self, from: Spot, to: Spot, bricks: Int) -> Refusal? {
+  gap = gap_between(from, to) else return :not_neighbors(from, to)
+  if not @timber.bears(gap, bricks) {
+    capacity = @timber.capacity(gap)
+    return if capacity == 0 { :no_span(gap) } else { :too_heavy(gap, capacity) }
+  }
+
+  if to.is_support() and @builder(@mover().rival()).spot == to { :blocked(to) } else { none }
 }
 
 fn Game.lift_refusal(self, plank: Plank) -> Refusal? {
@@ -81,12 +155,40 @@ fn Game.lay_refusal(self, gap: Gap) -> Refusal? {
 
 pub fn Game.play(edit self, move: Move) {
   spec before = old self
-  spec waiting = before.mover().rival()
+  spec mover = before.mover()
+  spec waiting = mover.rival()
+  spec was = before.builder(mover)
 
   // A move that's refused changes nothing, and no move changes the rival.
   claim fails == (before.refusal(move) is not none)
   claim if fails { self == before }
   claim @builder(waiting) == before.builder(waiting)
+
+  // A barrow goes from where it stood, and only over spans that bear its load.
+  claim if succeeds and move is :wheel(route, bricks) {
+    route.first() == was.spot
+      and route.last() == @builder(mover).spot
+      and every i in 1..route.size {
+        gap_between(route[i - 1], route[i]) is some(gap) and before.timber.bears(gap, bricks)
+      }
+  }
+
+  // No more bricks make the journey than the spans were asked to bear, and only the wall stacks
+  // them.
+  claim if succeeds and move is :wheel(_, bricks) {
+    now = @builder(mover)
+    was.barrow <= bricks <= 6
+      and now.barrow == (if now.spot.is_support() { bricks } else { 0 })
+      and now.stack == was.stack + (if now.spot == :wall { bricks } else { 0 })
+      and (was.spot == :yard or bricks == was.barrow)
+  }
+
+  // There's no other way for a builder or a brick to get across.
+  claim if move is not :wheel(_, _) {
+    now = @builder(mover)
+    now.stack == was.stack
+      and (now.spot == :yard or (now.spot == was.spot and now.barrow == was.barrow))
+  }
 
   // The planks that the rival is using or carrying stay where they are.
   claim every i, plank in before.timber.planks {
@@ -100,6 +202,12 @@ pub fn Game.play(edit self, move: Move) {
   side = @mover()
   edit builder = if side == :ruby { @ruby } else { @otto }
   match move {
+    :wheel(route, bricks) => {
+      builder.pile -= bricks - builder.barrow
+      builder.barrow = bricks
+      builder.arrive(route[route.size - 1])
+      builder.span_in_use = gap_between(route[route.size - 2], builder.spot)
+    }
     :lift(plank) => {
       @timber.move_plank(plank.length, plank.place, :carried(side))
       if plank.place is :laid(gap) and builder.span_in_use == gap { builder.span_in_use = none }

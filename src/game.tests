@@ -1,4 +1,4 @@
-import ./fixtures { game_after, lift, lift_from_rack }
+import ./fixtures { game_after, lift, lift_from_rack, road }
 
 test "the builders take turns, and Ruby starts" {
   expect game_after([], []).mover() == :ruby
@@ -57,4 +57,75 @@ test "a span that both builders use can't be lifted from" {
   game =
     game_after([], [lift_from_rack(:short), lift_from_rack(:long), :lay(:yard_a), :lay(:yard_a)])
   expect game.refusal(lift(:short, :yard_a)) == :in_use
+}
+
+const way_out: List<Spot> = [:yard, :a, :d, :e, :wall]
+
+test "one turn takes a load along a whole road, and stacks it" {
+  game = game_after(road, [:wheel(way_out, 3)])
+  expect game.ruby
+    == Builder { spot: :wall, pile: 9, stack: 3, span_in_use: :e_wall, turns_spent: 1 }
+}
+
+test "the weakest span limits the load" {
+  game = game_after(road, [])
+  expect game.refusal(:wheel(way_out, 4)) == :too_heavy(:a_d, 3)
+  expect game.refusal(:wheel([:yard, :a], 4)) is none
+  expect game.refusal(:wheel([:yard, :c], 0)) == :no_span(:yard_c)
+}
+
+test "a barrow is only loaded in the yard, with six bricks at most" {
+  var game = game_after(road + [(:yard_a, :long)], [])
+  expect game.play(:wheel([:yard, :a], each(-1, 7))) fails :load_out_of_range(6)
+
+  game.play(:wheel([:yard, :a], 6))
+  game.play(lift_from_rack(:long))
+  expect game.play(:wheel([:a, :d], 3)) fails :load_is_fixed(6)
+
+  game.play(:wheel([:a, :yard], 6))
+  expect game.ruby.pile == 12 and game.ruby.barrow == 0
+}
+
+test "a route starts at the barrow, goes gap by gap, and ends somewhere else" {
+  game = game_after(road, [])
+  expect game.refusal(:wheel([], 1)) == :not_a_journey
+  expect game.refusal(:wheel([:yard], 1)) == :not_a_journey
+  expect game.refusal(:wheel([:e, :wall], 1)) == :not_a_journey
+  expect game.refusal(:wheel([:yard, :a, :yard], 1)) == :not_a_journey
+  expect game.refusal(:wheel([:yard, :wall], 1)) == :not_neighbors(:yard, :wall)
+}
+
+test "a barrow on a support blocks it" {
+  game = game_after(road, [:wheel([:yard, :a, :d], 3)])
+  expect game.refusal(:wheel(way_out, 3)) == :blocked(:d)
+}
+
+test "the last span crossed is in use, but the rest of the way back can be carried off" {
+  var game = game_after(road, [:wheel(way_out, 3)])
+  expect game.play(lift(:short, :e_wall)) fails :in_use
+
+  game.play(lift(:medium, :a_d))
+  expect game.play(:wheel(way_out.reversed(), 0)) fails :no_span(:a_d)
+}
+
+test "out on the site, a builder only reaches the gaps beside them" {
+  game = game_after(road, [:wheel([:yard, :a], 1), :wheel([:yard, :b], 1)])
+  expect game.refusal(lift(:medium, :a_d)) is none
+  expect game.refusal(lift(:medium, :d_e)) == :out_of_reach
+  expect game.refusal(lift_from_rack(:long)) == :out_of_reach
+}
+
+test "the first full stack wins, and ends the game" {
+  var game = game_after(road, [])
+  for load in [3, 3, 3, 1] {
+    for _ in Side.all { game.play(:wheel(way_out, load)) }
+    for _ in Side.all { game.play(:wheel(way_out.reversed(), 0)) }
+  }
+
+  expect game.winner() is none
+  expect game.play(:wheel(way_out, 3)) fails :load_out_of_range(2)
+
+  game.play(:wheel(way_out, 2))
+  expect game.winner() == :ruby
+  expect game.play(:wheel(way_out, 2)) fails :game_over
 }
