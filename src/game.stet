@@ -4,6 +4,7 @@ import ./timber { Plank, Side, Timber, plank_count }
 
 pub const full_stack = 12
 pub const full_barrow = 6
+pub const wading_turns = 3
 
 pub data Builder {
   spot: Spot = :yard,
@@ -32,7 +33,7 @@ spec fn has_every_brick(builder: Builder) -> Bool {
 }
 
 // A route lists every spot on the way, from the one where the barrow stands.
-pub type Move = wheel(route: List<Spot>, bricks: Int) | lift(Plank) | lay(Gap)
+pub type Move = wheel(route: List<Spot>, bricks: Int) | lift(Plank) | lay(Gap) | wade
 
 pub type Refusal =
   | game_over
@@ -93,6 +94,7 @@ pub fn Game.refusal(self, move: Move) -> Refusal? {
     :wheel(route, bricks) => @load_refusal(bricks) else @route_refusal(route, bricks)
     :lift(plank) => @lift_refusal(plank)
     :lay(gap) => @lay_refusal(gap)
+    :wade => none
   }
 }
 
@@ -197,6 +199,32 @@ pub fn Game.play(edit self, move: Move) {
     if is_in_use { @timber.planks[i] == plank }
   }
 
+  // A span is in use from when it's laid or crossed last, until its user moves on or lifts from it.
+  claim if succeeds {
+    @builder(mover).span_in_use == match move {
+      :wheel(route, _) => gap_between(route[route.size - 2], route[route.size - 1])
+      :lay(gap) => some(gap)
+      :lift(Plank { place: :laid(gap), .. }) if was.span_in_use == gap => none
+      :lift(_) => was.span_in_use
+      :wade => none
+    }
+  }
+
+  // Until someone has won, wading always works, and leaves the builder empty-handed in the yard.
+  claim if move is :wade and before.winner() is none {
+    succeeds
+      and @builder(mover).spot == :yard
+      and @builder(mover).pile == was.pile + was.barrow
+      and every i, plank in before.timber.planks {
+        @timber.planks[i].place == if plank.place == :carried(mover) { :rack } else { plank.place }
+      }
+  }
+
+  // Wading costs three turns, and any other move costs one.
+  claim if succeeds {
+    @builder(mover).turns_spent == was.turns_spent + (if move is :wade { 3 } else { 1 })
+  }
+
   if @refusal(move) is some(refusal) { fail refusal }
 
   side = @mover()
@@ -217,7 +245,15 @@ pub fn Game.play(edit self, move: Move) {
       @timber.move_plank(length, :carried(side), :laid(gap))
       builder.span_in_use = gap
     }
+    :wade => {
+      if @timber.carried_by(side) is some(length) {
+        @timber.move_plank(length, :carried(side), :rack)
+      }
+
+      builder.arrive(:yard)
+      builder.span_in_use = none
+    }
   }
 
-  builder.turns_spent += 1
+  builder.turns_spent += if move is :wade { wading_turns } else { 1 }
 }

@@ -129,3 +129,33 @@ test "the first full stack wins, and ends the game" {
   expect game.winner() == :ruby
   expect game.play(:wheel(way_out, 2)) fails :game_over
 }
+
+test "a wader's bricks go back on the pile, and their plank goes on the rack" {
+  var game = game_after(road, [:wheel([:yard, :a, :d], 3), lift(:short, :yard_a)])
+  for move in [lift(:medium, :d_e), :lay(:yard_a), :wade] { game.play(move) }
+  expect game.ruby == Builder { turns_spent: 5 }
+  expect game.timber.lengths_at(:rack) == [:medium, :long, :long]
+}
+
+test "the rival has three turns in a row while a builder wades" {
+  wader = each(Side.all)
+  var game = game_after(
+    [],
+    if wader == :ruby {
+      []
+    } else {
+      [lift_from_rack(:short), lift_from_rack(:long), :lay(:yard_a)]
+    },
+  )
+  game.play(:wade)
+  for move in [lift_from_rack(:medium), :lay(:yard_b), lift_from_rack(:medium)] {
+    expect game.mover() == wader.rival()
+    game.play(move)
+  }
+
+  expect game.mover() == wader
+}
+
+test "when both wade, they come back in the order that they left" {
+  expect game_after([], [:wade, :wade]).mover() == :ruby
+}
