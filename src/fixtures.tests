@@ -5,7 +5,10 @@
 //     yard +--M-- b --L-- e --S--+ wall
 //          |      M       S      |
 //          '--L-- c --S-- f --M--'
+import random
 import ./game { Game, Move }
+import ./layout
+import ./moves
 import ./site { Gap, Length }
 import ./timber { Plank, Timber }
 
@@ -29,9 +32,9 @@ pub fn timber_with(laid: [(Gap, Length)]) -> Timber {
   timber
 }
 
-pub fn game_after(laid: [(Gap, Length)], moves: [Move]) -> Game {
+pub fn game_after(laid: [(Gap, Length)], played: [Move]) -> Game {
   var game = Game.new(timber_with(laid))
-  for move in moves { game.play(move) }
+  for move in played { game.play(move) }
   game
 }
 
@@ -48,3 +51,13 @@ pub const road: List<(Gap, Length)> = [
   (:e_wall, :short),
   (:yard_b, :medium),
 ]
+
+pub fn random_game(seed: Int, turns: Int) -> Game {
+  var game = Game.new(layout.from_seed(seed)), rng = random.new(seed)
+  for _ in 0..turns {
+    move = rng.choice(moves.legal(game)) else break
+    game.play(move)
+  }
+
+  game
+}
