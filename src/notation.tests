@@ -1,0 +1,53 @@
+import ./fixtures { game_after, lift, lift_from_rack, random_game, road }
+
+test "every legal move reads back as it's written" (seed: Int, turns: u8) {
+  game = random_game(seed, turns)
+  for move in moves.legal(game) { expect parse(game, write(move)) == move }
+}
+
+test "a gap can be spelled in several ways" {
+  spelling = each("yard-a", "a-yard", "yard  a", "y-a", "ya", "ay")
+  expect parse(game_after(road, []), "lay {spelling}") == :lay(:yard_a)
+}
+
+test "a route is found, unless it's spelled out" {
+  line = each("wheel d 2", "wheel a d 2", "wheel yard a d 2")
+  expect parse(game_after(road, []), line) == :wheel([:yard, :a, :d], 2)
+  expect parse(game_after(road, []), "wheel b a d 2") == :wheel([:yard, :b, :a, :d], 2)
+}
+
+test "the load only has to be given in the yard" {
+  expect parse(game_after(road, []), "wheel wall") fails :no_load
+
+  game = game_after(road, [:wheel([:yard, :a], 3), lift_from_rack(:long)])
+  expect parse(game, "wheel w") == :wheel([:a, :d, :e, :wall], 3)
+}
+
+test "a journey that can't be made is refused for its real reason" {
+  game = game_after(road, [])
+  expect game.refusal(parse(game, "wheel wall 4")) == :too_heavy(:a_d, 3)
+  expect game.refusal(parse(game, "wheel c 1")) == :no_span(:yard_c)
+  expect game.refusal(parse(game, "wheel a 9223372036854775807")) == :load_out_of_range(6)
+  expect parse(game, "wheel f 1") fails :no_road
+}
+
+test "the longest plank is lifted, unless another is named" {
+  game = game_after([(:yard_a, :short), (:yard_a, :long)], [])
+  expect parse(game, "lift ya") == lift(:long, :yard_a)
+  expect parse(game, "lift yard a short") == lift(:short, :yard_a)
+  expect parse(game, "lift rack medium") == lift_from_rack(:medium)
+  expect parse(game, "lift a-d") fails :nothing_there
+}
+
+test "nonsense is explained" {
+  game = game_after(road, [])
+  for line in ["", "dance", "wade on"] { expect parse(game, line) fails :unknown_command }
+  for rest in ["", "3", "z 3", "a three", "3 a", "a 99999999999999999999"] {
+    expect parse(game, "wheel {rest}") fails :bad_wheel
+  }
+
+  for rest in ["", "long", "a", "a-", "a-f", "a-d-e", "é", "a d e"] {
+    expect parse(game, "lift {rest}") fails :bad_lift
+    expect parse(game, "lay {rest}") fails :bad_lay
+  }
+}
