@@ -4,14 +4,16 @@ import io
 import ./game { Game }
 import ./help
 import ./layout
-import ./session { Session }
+import ./session { Player, Session }
 
 // Planks Across the Mud: a wheelbarrow race over a shared handful of planks.
 data Options {
-  seed: Int?,  // play on the site with this number, and not on a random one
+  seed: Int?,              // play on the site with this number, and not on a random one
+  ruby: Player = :human,   // who plays Ruby, who goes first
+  otto: Player = :normal,  // who plays Otto
 }
 
-Options is cli.Cli
+Options is cli.Cli { ruby as "--ruby", otto as "--otto" }
 
 // A random seed is kept short, so that it's easy to type again.
 const random_seeds = 100_000
@@ -20,6 +22,11 @@ fn run(edit session: Session) {
   var input = io.stdin()
   Console.print(session.map())
   while not session.is_over() {
+    if session.computer_level() is some(level) {
+      Console.print(session.play_computer(level))
+      continue
+    }
+
     Console.print(session.prompt())
     line = input.read_line() else break
     if session.respond(line.utf8_lossy()) is some(reply) { Console.print(reply) }
@@ -31,7 +38,7 @@ fn run(edit session: Session) {
 fn main() -> u8 {
   options = cli.read<Options>("planks") catch e { return cli.report(e) }
   seed = options.seed else Random.below(random_seeds)
-  var session = Session.new(Game.new(layout.from_seed(seed)))
+  var session = Session.new(Game.new(layout.from_seed(seed)), options.ruby, options.otto, seed)
   Console.print(help.welcome(seed))
   run(edit session) catch e { return io.report(2, "planks: {e}") }
 

@@ -37,3 +37,13 @@ test "the instructions fit in 80 columns" with scenarios {
     }
   })
 }
+
+test "the computer beats a player who only wades" with scenarios {
+  with_program(() => {
+    lost = run_command("--seed 1", input: "wade\n".repeat(20))
+    expect lost.exit_code == 0 and lost.stdout.ends_with("Otto wins, by 12 bricks to 0!\n")
+
+    swapped = run_command("--seed 1 --ruby easy --otto human", input: "wade\n".repeat(20))
+    expect swapped.stdout.ends_with("Ruby wins, by 12 bricks to 0!\n")
+  })
+}

@@ -27,6 +27,9 @@ pub fn destination(route: [Spot]) -> Spot { route.last() else panic("a route has
 // Lists every move that the rules allow, with one route for each load and destination. The heaviest
 // loads come first.
 pub fn legal(game: Game) -> List<Move> {
+  claim every move in result { game.refusal(move) is none }
+  claim if game.winner() is none { result.has(:wade) }
+
   var moves = List<Move>()
   for bricks in reverse 0..=full_barrow {
     if game.load_refusal(bricks) is not none { continue }

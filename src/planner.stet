@@ -7,34 +7,48 @@ import ./timber { Side, Timber }
 pub const turn = 10
 
 const unreachable = 1000 * turn
+const detour = 3 * turn
+
+// Any plan can be spoiled, so each brick is charged for until it's safely stacked.
+const risk_per_brick = turn
 
 // A plank in hand saves a lift, but is worth less than that until it fits a gap within reach.
 const plank_in_hand_credit = 6
 const plank_fits_credit = 4
 
-// Otherwise a builder on a finished road would see no gain in moving along it.
-table distance_penalty(spot: Spot) -> Int {
-  :yard          => 8
-  :a or :b or :c => 4
-  :d or :e or :f => 2
-  :wall          => 0
-}
-
 // A span that bears the load is free. Any other takes a lift and a lay for each plank that it
-// lacks, and a turn to set off again.
-fn gap_time(timber: Timber, gap: Gap, bricks: Int) -> Int {
+// lacks, and a turn to set off again. A plank that isn't at hand takes a detour too.
+fn gap_time(timber: Timber, gap: Gap, bricks: Int, at_hand: Int) -> Int {
   needed = max(bricks, 1).ceil_div(timber.gap_length(gap).bricks_per_plank)
   if needed > max_planks_per_span { return unreachable }
 
   missing = needed - timber.count_at(:laid(gap))
-  if missing > 0 { (2 * missing + 1) * turn } else { 0 }
+  if missing <= 0 { return 0 }
+
+  (2 * missing + 1) * turn + detour * max(missing - at_hand, 0)
+}
+
+// For each length of gap, how many of the planks that a builder can reach are long enough.
+fn planks_at_hand(timber: Timber, spot: Spot, carried: Length?) -> [Int; 3] {
+  var counts = [0; 3]
+  for i, length in Length.all {
+    counts[i] = timber.planks.count(plank => {
+      plank.length.reaches(length)
+        and (spot == :yard or (plank.place is :laid(gap) and gap.touches(spot)))
+    })
+
+    if carried is some(plank) and plank.reaches(length) { counts[i] += 1 }
+  }
+
+  counts
 }
 
 // The time to get a load to the wall by the quickest way, building as needed.
 fn crossing_time(timber: Timber, start: Spot, bricks: Int, carried: Length?) -> Int {
+  at_hand = planks_at_hand(timber, start, carried)
   var gap_times = [0; gap_count]
   for i, gap in Gap.all {
-    gap_times[i] = gap_time(timber, gap, bricks)
+    gap_times[i] = gap_time(timber, gap, bricks, at_hand[Int(timber.gap_length(gap))])
     fits = carried is some(plank) and gap.touches(start) and plank.reaches(timber.gap_length(gap))
     if fits and gap_times[i] > 0 { gap_times[i] -= plank_fits_credit }
   }
@@ -66,7 +80,7 @@ fn return_time(timber: Timber) -> Int {
 // The planks will have moved by the time of a later trip, so where they lie now counts for only a
 // fifth. The rest is what a round trip with that load tends to take.
 fn later_trip_time(time_today: Int, bricks: Int) -> Int {
-  typical = 7 * turn + bricks * 3 * turn / 2
+  typical = 4 * turn + bricks * 3 * turn / 2
   (time_today + 4 * typical) / 5
 }
 
@@ -85,31 +99,33 @@ fn later_delivery_times(timber: Timber) -> [Int; full_stack + 1] {
   times
 }
 
+// The time to deliver a pile, starting in the yard with the best load.
+fn time_from_yard(timber: Timber, pile: Int, carried: Length?, later: [Int]) -> Int {
+  var best = unreachable
+  for load in 1..=min(pile, full_barrow) {
+    best = min(best, crossing_time(timber, :yard, load, carried) + later[pile - load])
+  }
+
+  best
+}
+
 pub fn time_to_finish(game: Game, side: Side) -> Int {
   builder = game.builder(side)
-  if builder.stack == full_stack { return 0 }
+  bricks_left = builder.pile + builder.barrow
+  if bricks_left == 0 { return 0 }
 
-  later = later_delivery_times(game.timber)
-  carried = game.timber.carried_by(side)
+  timber = game.timber
+  later = later_delivery_times(timber)
+  carried = timber.carried_by(side)
   time = match builder.spot {
-    :yard => {
-      var best = unreachable
-      for load in 1..=builder.largest_load() {
-        best =
-          min(best, crossing_time(game.timber, :yard, load, carried) + later[builder.pile - load])
-      }
-
-      best
-    }
-    // A later trip allows about two turns for the way back, and this one's is known.
-    :wall => return_time(game.timber) - 2 * turn + later[builder.pile]
+    :yard => time_from_yard(timber, bricks_left, carried, later)
+    :wall => return_time(timber) + time_from_yard(timber, bricks_left, none, later)
     else => {
-      press_on =
-        crossing_time(game.timber, builder.spot, builder.barrow, carried) + later[builder.pile]
-      start_again = 2 * turn + later[builder.pile + builder.barrow]
-      min(press_on, start_again)
+      press_on = crossing_time(timber, builder.spot, builder.barrow, carried) + later[builder.pile]
+      start_again = wading_turns * turn + time_from_yard(timber, bricks_left, none, later)
+      if builder.barrow == 0 { start_again } else { min(press_on, start_again) }
     }
   }
 
-  time + distance_penalty(builder.spot)
+  time + risk_per_brick * bricks_left
 }

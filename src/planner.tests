@@ -3,13 +3,19 @@ import ./game { Move }
 
 test "a finished road takes one turn, and each missing span takes three more" {
   expect crossing_time(timber_with(road), :yard, 3, none) == turn
-  expect crossing_time(timber_with([]), :d, 2, none) == 4 * turn
+  expect crossing_time(timber_with([(:a_d, :long)]), :d, 2, none) == 4 * turn
   expect crossing_time(timber_with([]), :yard, 2, none) == 10 * turn
 }
 
 test "a greedy load needs doubled spans, and goes round the long gaps" {
-  expect crossing_time(timber_with([]), :d, 4, none) == 6 * turn
-  expect crossing_time(timber_with([]), :d, 6, none) == 11 * turn
+  timber = timber_with([(:a_d, :long), (:a_d, :long)])
+  expect crossing_time(timber, :d, 4, none) == 6 * turn
+  expect crossing_time(timber, :d, 6, none) == 11 * turn
+}
+
+test "a builder with no plank at hand that's long enough has a detour" {
+  expect crossing_time(timber_with([]), :d, 2, none) == 7 * turn
+  expect crossing_time(timber_with([(:yard_c, :long)]), :d, 2, none) == 7 * turn
 }
 
 test "a plank that fits the next gap saves a turn" {

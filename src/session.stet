@@ -1,13 +1,34 @@
 // A game as a conversation: it takes the lines that are typed, and returns the lines to print.
+import ./computer { Computer, Level }
 import ./game { Game, Move }
 import ./help
 import ./narration
 import ./notation
 import ./picture
 
-pub type Session { game: Game, has_quit: Bool = false }
+pub table Player | level: Level? {
+  human          | none
+  easy           | :easy
+  normal         | :normal
+  hard           | :hard
+}
 
-pub fn Session.new(game: Game) -> Session { Session { game } }
+pub type Session {
+  game: Game,
+  ruby: Player,
+  otto: Player,
+  computer: Computer,
+  has_quit: Bool = false,
+}
+
+pub fn Session.new(game: Game, ruby: Player, otto: Player, seed: Int) -> Session {
+  Session { game, ruby, otto, computer: Computer.new(seed) }
+}
+
+// The level at which the computer plays this turn, or none if it's a person's.
+pub fn Session.computer_level(self) -> Level? {
+  if @game.mover() == :ruby { @ruby.level } else { @otto.level }
+}
 
 pub fn Session.is_over(self) -> Bool { @has_quit or @game.winner() is not none }
 
@@ -36,10 +57,19 @@ pub fn Session.respond(edit self, line: Str) -> Text? {
   }
 }
 
+pub fn Session.play_computer(edit self, level: Level) -> Text {
+  @play(@computer.choose(@game, level)) catch _ { panic("the computer only chooses legal moves") }
+}
+
 fn Session.play(edit self, move: Move) -> Text {
   before = @game
   @game.play(move)
-  "{narration.describe(before, move, @game)}\n{@map()}"
+  @computer.remember(@game)
+
+  // The map waits until a person has to move, unless they're only watching.
+  story = narration.describe(before, move, @game)
+  is_watched = @ruby != :human and @otto != :human
+  if is_watched or @is_over() or @computer_level() is none { "{story}\n{@map()}" } else { story }
 }
 
 pub fn Session.farewell(self) -> Text {

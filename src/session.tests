@@ -1,7 +1,9 @@
 import ./fixtures { game_after, road }
 
+fn against(otto: Player) -> Session { Session.new(game_after(road, []), :human, otto, seed: 0) }
+
 test "a move is told and drawn, and the turn passes" {
-  var session = Session.new(game_after(road, []))
+  var session = against(:human)
   expect session.prompt() == "Turn 1. Your move, Ruby (@)."
 
   reply = session.respond("  Wheel A 2 ")
@@ -10,7 +12,7 @@ test "a move is told and drawn, and the turn passes" {
 }
 
 test "questions, mistakes and refused moves cost nothing" {
-  var session = Session.new(game_after(road, []))
+  var session = against(:human)
   expect session.respond("") is none
   expect session.respond("help") == help.commands()
   expect session.respond("rules") == help.rules()
@@ -23,6 +25,18 @@ test "questions, mistakes and refused moves cost nothing" {
 type Verb = wheel | lift | lay | wade
 
 test "any line is answered" (verb: Verb, rest: Text) {
-  var session = Session.new(game_after(road, []))
+  var session = against(:human)
   expect session.respond("{verb.name} {rest}") is not none
+}
+
+test "the computer has three turns while a person wades, and then the map is drawn" {
+  var session = against(:easy)
+  expect session.respond("wade") == "Ruby wades back to the yard, at a cost of 3 turns."
+  for turn in 1..=3 {
+    expect session.computer_level() == :easy
+    told = session.play_computer(:easy)
+    expect told.starts_with("Otto ") and told.contains("YARD") == (turn == 3)
+  }
+
+  expect session.computer_level() is none
 }

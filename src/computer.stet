@@ -1,0 +1,108 @@
+// The computer's player. It looks a few moves ahead, and judges what it finds by the planner's
+// estimates for both builders, so it steals a plank when that sets its rival back enough.
+import random
+import ./game { Builder, Game, Move }
+import ./moves
+import ./planner
+import ./site { Gap }
+import ./timber { Side }
+
+pub table Level | moves_ahead: Int {
+  easy          | 2
+  normal        | 4
+  hard          | 6
+}
+
+// A turn of its own matters more than one of its rival's, or it would rather spoil than build.
+const own_weight = 3
+const rival_weight = 1
+
+// Each of these outweighs all that comes before it.
+const win = 1_000_000
+const repeat_penalty = 10 * win
+
+// What has to change for a game to be getting anywhere.
+data Position { planks_laid: List<Int>, builders: List<Builder>, mover: Side }
+
+fn Position.of(game: Game) -> Position {
+  Position {
+    planks_laid: Gap.all.map(gap => game.timber.count_at(:laid(gap))),
+    builders: Side.all.map(side => Builder {
+      ..game.builder(side),
+      span_in_use: none,
+      turns_spent: 0,
+    }),
+    mover: game.mover(),
+  }
+}
+
+// It steers clear of positions that it has seen. Otherwise it could put off losing by taking the
+// same plank for ever.
+pub type Computer { seed: Int, times_seen: Map<Position, Int> = Map() }
+
+pub fn Computer.new(seed: Int) -> Computer { Computer { seed } }
+
+pub fn Computer.remember(edit self, game: Game) { @times_seen.increment(Position.of(game)) }
+
+pub fn Computer.choose(self, game: Game, level: Level) -> Move {
+  require game.winner() is none
+  claim game.refusal(result) is none
+
+  // Ties are broken by the seed and the turn alone, so asking for a hint doesn't change the game.
+  side = game.mover()
+  var rng = random.stream(@seed, game.builder(side).turns_spent)
+  var candidates = moves.legal(game)
+  rng.shuffle(edit candidates)
+
+  var best: Move = :wade, best_score = Int.min_value()
+  for move in candidates {
+    next = after(game, move)
+
+    // Charging for the work that's left now stops it from putting a good move off until later.
+    penalty = finish_time(next, side) + repeat_penalty * (@times_seen.get(Position.of(next)) else 0)
+    outlook = search(next, side, level.moves_ahead - 1, best_score + penalty, Int.max_value())
+    if outlook - penalty > best_score {
+      best = move
+      best_score = outlook - penalty
+    }
+  }
+
+  best
+}
+
+fn after(game: Game, move: Move) -> Game {
+  var next = game
+  next.play(move) catch _ { panic("only legal moves are searched") }
+  next
+}
+
+// Minimax with alpha-beta pruning. Returns the score for `side`, limited to `floor..=ceiling`.
+fn search(game: Game, side: Side, depth: Int, floor: Int, ceiling: Int) -> Int {
+  if depth == 0 or game.winner() is not none {
+    return score(game, side, depth).clamp(floor, ceiling)
+  }
+
+  is_own_turn = game.mover() == side
+  var low = floor, high = ceiling
+  for move in moves.legal(game) {
+    outlook = search(after(game, move), side, depth - 1, low, high)
+    if is_own_turn { low = outlook } else { high = outlook }
+    if low == high { break }
+  }
+
+  if is_own_turn { low } else { high }
+}
+
+// A win with more moves to spare is a sooner one.
+fn score(game: Game, side: Side, moves_to_spare: Int) -> Int {
+  if game.winner() is some(winner) {
+    margin = win + moves_to_spare * 100 * planner.turn
+    return if winner == side { margin } else { -margin }
+  }
+
+  rival_weight * finish_time(game, side.rival()) - own_weight * finish_time(game, side)
+}
+
+fn finish_time(game: Game, side: Side) -> Int {
+  game.builder(side).turns_spent * planner.turn + planner.time_to_finish(game, side)
+}

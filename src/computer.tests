@@ -1,0 +1,76 @@
+import ./fixtures { game_after, random_game, road }
+import ./layout
+import ./site { Spot }
+
+const way_out: List<Spot> = [:yard, :a, :d, :e, :wall]
+
+// Both builders are in the yard with three bricks to go, and the road is whole.
+fn last_trip() -> Game {
+  var game = game_after(road, [])
+  for _ in 0..3 {
+    for _ in Side.all { game.play(:wheel(way_out, 3)) }
+    for _ in Side.all { game.play(:wheel(way_out.reversed(), 0)) }
+  }
+
+  game
+}
+
+test "it makes a winning delivery" {
+  expect Computer.new(0).choose(last_trip(), each(Level.all)) == :wheel(way_out, 3)
+}
+
+test "it steals a plank to stop a winning delivery" {
+  var game = last_trip()
+  game.play(:wheel([:yard, :a], 3))
+  theft = Computer.new(0).choose(game, each(Level.all))
+  expect theft is :lift(_)
+
+  game.play(theft)
+  expect moves.legal(game).all(move => after(game, move).winner() is none)
+}
+
+test "it avoids a position that it has seen" {
+  game = game_after(road, [])
+  var computer = Computer.new(0)
+  favorite = computer.choose(game, :normal)
+  expect computer.choose(game, :normal) == favorite
+
+  computer.remember(after(game, favorite))
+  expect computer.choose(game, :normal) != favorite
+}
+
+fn plain_minimax(game: Game, side: Side, depth: Int) -> Int {
+  if depth == 0 or game.winner() is not none { return score(game, side, depth) }
+
+  scores = moves.legal(game).map(move => plain_minimax(after(game, move), side, depth - 1))
+  (if game.mover() == side { scores.max() } else { scores.min() }) else panic("wading is legal")
+}
+
+test "pruning doesn't change a score" (seed: Int, turns: u8, side: Side) {
+  game = random_game(seed, turns)
+  expect search(game, side, 3, Int.min_value(), Int.max_value()) == plain_minimax(game, side, 3)
+}
+
+fn winner_of(seed: Int, ruby: Level, otto: Level) -> Side? {
+  var game = Game.new(layout.from_seed(seed)), computer = Computer.new(seed)
+  for _ in 0..300 {
+    if game.winner() is not none { break }
+    game.play(computer.choose(game, if game.mover() == :ruby { ruby } else { otto }))
+    computer.remember(game)
+  }
+
+  game.winner()
+}
+
+test "games end, and normal mostly beats easy from either side" {
+  set_time_limit(120s)
+  var wins = 0
+  for seed in 0..10 {
+    going_first = winner_of(seed, :normal, :easy)
+    going_second = winner_of(seed, :easy, :normal)
+    expect going_first is not none and going_second is not none
+    wins += [going_first == :ruby, going_second == :otto].count(has_won => has_won)
+  }
+
+  expect wins >= 15
+}
