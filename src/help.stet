@@ -8,7 +8,7 @@ pub fn welcome(seed: Int) -> Text {
     Be first to wheel {full_stack} bricks from the yard to the wall. On each turn, wheel,
     lift a plank or lay one. If you're stranded, wade back, at a cost of {wading_turns} turns.
     On the map, "short M:{capacity(:short, 1)}" is a short gap with a Medium plank, and bears {capacity(:short, 1)} bricks.
-    Type rules to learn the game, or help for the commands.
+    Type rules to learn the game, help for the commands, or moves for your choices.
     """
 }
 
@@ -23,7 +23,10 @@ pub fn commands() -> Text {
       lay yard-a      lay your plank across a gap beside you
       wade            go back to the yard empty-handed, at a cost of {wading_turns} turns
     For short, y is the yard, w is the wall, and ya is yard-a.
-    These cost no turn: map, rules, help, quit.
+    These cost no turn:
+      moves           list what you can do now
+      hint            ask what the computer would do
+      map, rules, help, quit
     """
 }
 

@@ -69,3 +69,21 @@ pub fn explain(refusal: Refusal) -> Text {
     :already_doubled => "That span is already doubled."
   }
 }
+
+// Lists the mover's choices as they would be typed, with only the heaviest load for each journey.
+pub fn list_moves(game: Game) -> Text {
+  var entries = List<Text>(), destinations = List<Spot>()
+  for move in moves.legal(game) {
+    var entry = notation.write(move)
+    if move is :wheel(route, _) {
+      if destinations.has(moves.destination(route)) { continue }
+      destinations.push(moves.destination(route))
+      if route[0] == :yard { entry += " (or fewer)" }
+    }
+
+    if move is :wade { entry += " (costs {wading_turns} turns)" }
+    entries.push(entry.pad_end(25))
+  }
+
+  entries.chunks(3).map(row => "  {row.join("").trim_end()}").join("\n")
+}

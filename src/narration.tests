@@ -34,3 +34,11 @@ test "each kind of move is told" {
 
 expect explain(:too_heavy(:a_d, 3)) == "The span a-d only bears 3 bricks."
 expect explain(:too_short(:short, :long)) == "A short plank can't reach across a long gap."
+
+test "the list of moves has the heaviest loads, and the cost of wading" {
+  expect list_moves(game_after(road[..2], [])).lines() == [
+    "  wheel a 4 (or fewer)     wheel d 3 (or fewer)     lift yard-a short",
+    "  lift rack short          lift a-d medium          lift rack medium",
+    "  lift rack long           wade (costs 3 turns)",
+  ]
+}

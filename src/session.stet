@@ -40,6 +40,8 @@ pub fn Session.prompt(self) -> Text {
 }
 
 pub fn Session.respond(edit self, line: Str) -> Text? {
+  require not @is_over()
+
   command = line.trim().lower_ascii()
   match command {
     "" => none
@@ -50,6 +52,8 @@ pub fn Session.respond(edit self, line: Str) -> Text? {
     "help" | "?" => help.commands()
     "rules" => help.rules()
     "map" => @map()
+    "moves" => narration.list_moves(@game)
+    "hint" => "Try: {notation.write(@computer.choose(@game, :hard))}"
     else => {
       move = notation.parse(@game, command) catch mistake { return mistake.message }
       @play(move) catch refusal { narration.explain(refusal) }

@@ -40,3 +40,15 @@ test "the computer has three turns while a person wades, and then the map is dra
 
   expect session.computer_level() is none
 }
+
+test "a hint can be typed as it is, and asking for help changes nothing" {
+  var session = against(:human)
+  _ = session.respond("wheel d 3")
+  before = session
+  hint = session.respond("hint") else panic("there's always a hint")
+  expect session.respond("moves") == narration.list_moves(before.game)
+  expect session == before
+
+  _ = session.respond(hint.trim_prefix("Try: "))
+  expect session.game.otto.turns_spent > 0
+}
