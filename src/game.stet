@@ -166,6 +166,16 @@ pub fn Game.play(edit self, move: Move) {
   claim if fails { self == before }
   claim @builder(waiting) == before.builder(waiting)
 
+  // Nobody moves after a stack is full.
+  claim if before.ruby.stack == 12 or before.otto.stack == 12 { fails }
+
+  // A builder who has spent more turns has to wait, so the cost of wading is always paid.
+  claim if before.ruby.turns_spent > before.otto.turns_spent {
+    @ruby == before.ruby
+  } else {
+    @otto == before.otto
+  }
+
   // A barrow goes from where it stood, and only over spans that bear its load.
   claim if succeeds and move is :wheel(route, bricks) {
     route.first() == was.spot
