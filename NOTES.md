@@ -20,3 +20,22 @@ SPEC.md is a brief, so these were decided here.
 5. A plank only lies across a gap that it can reach.
 6. The first full stack wins, and bricks only get there by barrow.
 7. A move that's refused costs me nothing, and the computer plays by the same rules as I do.
+
+## Other rules
+- A barrow takes up to 6 bricks, and is only loaded in the yard. It's tipped out when it stops at the
+  wall or the yard, and not when it passes through them. A carried plank adds nothing to its load.
+- One turn wheels a barrow any distance, but it has to end somewhere new. If only the destination is
+  typed, it takes a shortest route that bears the load.
+- A support holds one barrow, which blocks the way. The yard and the wall hold both.
+- A builder carries one plank, and lays it only across a gap beside them. If `lift` names no length,
+  it takes the longest plank there.
+- A span that's in use can still be crossed or doubled by the rival. If both use it, neither can lift.
+- There's no passing. Wading is allowed even from the yard, so there's always a move.
+- The planks are two short, three medium and two long. Five start on the site, none of them touching
+  the wall, and two on the rack. Each of the three columns of gaps has one of each length.
+- The computer looks 2, 4 or 6 moves ahead, by its level, and a hint is the hardest level's move.
+- The computer avoids repeating a position, even if that loses it the game, so that it doesn't stall
+  by stealing the same plank for ever.
+- The same seed, players and moves give the same game. Nothing is saved.
+- Commands can be in either case. A win, `quit` and the end of the input all exit with 0. A bad option
+  or unreadable input exits with 2.
