@@ -38,8 +38,8 @@ With `tmp/main --seed 1`, typing `wheel f 3` gives:
      & Otto  pile 12  barrow 0  stack [............] 0/12  has a long plank
 
 `short L:4@` is a short gap with a long plank across it, which bears 4 bricks and which Ruby is
-using. That plank would reach the wall, so she might go on with `lift c-f`, `lay f-wall` and
-`wheel wall`.
+using. That plank would reach the wall, but over that long gap it would bear only 2 of her 3 bricks.
+So she has to find a second long plank, or go round by e with `lift c-f` and `lay e-f`.
 
 ## What's proved
 
