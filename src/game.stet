@@ -1,4 +1,5 @@
 // The rules. A game only changes through `Game.play`, whoever is playing.
+import ./fairness { is_fair, is_fair_step }
 import ./site { Gap, Length, Spot, gap_between }
 import ./timber { Plank, Side, Timber, plank_count }
 
@@ -88,6 +89,8 @@ pub fn Game.winner(self) -> Side? {
 
 // Returns why the mover can't make this move, or none if they can.
 pub fn Game.refusal(self, move: Move) -> Refusal? {
+  claim (result is none) == is_fair(self, @mover(), move)
+
   if @winner() is not none { return :game_over }
 
   match move {
@@ -121,6 +124,8 @@ fn Game.route_refusal(self, route: [Spot], bricks: Int) -> Refusal? {
 
 // Returns why the mover can't wheel these bricks over one gap, or none if they can.
 pub fn Game.step_refusal(self, from: Spot, to: Spot, bricks: Int) -> Refusal? {
+  claim (result is none) == is_fair_step(self, @builder(@mover().rival()), from, to, bricks)
+
   gap = gap_between(from, to) else return :not_neighbors(from, to)
   if not @timber.bears(gap, bricks) {
     capacity = @timber.capacity(gap)
@@ -160,6 +165,9 @@ pub fn Game.play(edit self, move: Move) {
   spec mover = before.mover()
   spec waiting = mover.rival()
   spec was = before.builder(mover)
+
+  // Every fair move is accepted, and no other.
+  claim succeeds == is_fair(before, mover, move)
 
   // A move that's refused changes nothing, and no move changes the rival.
   claim fails == (before.refusal(move) is not none)
