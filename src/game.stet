@@ -210,6 +210,34 @@ pub fn Game.play(edit self, move: Move) {
       and (now.spot == :yard or (now.spot == was.spot and now.barrow == was.barrow))
   }
 
+  // Wheeling moves no plank, not even one that's carried.
+  claim if move is :wheel(_, _) { @timber == before.timber }
+
+  // A lift puts the plank that was named in the mover's hands, and moves no other.
+  claim if succeeds and move is :lift(plank) {
+    any lifted in 0..plank_count {
+      before.timber.planks[lifted] == plank
+        and @timber.planks[lifted].place == :carried(mover)
+        and every i in 0..plank_count {
+          i == lifted or @timber.planks[i] == before.timber.planks[i]
+        }
+    }
+  }
+
+  // A lay puts the mover's plank across the gap that was named, and moves no other.
+  claim if succeeds and move is :lay(gap) {
+    every i, plank in before.timber.planks {
+      @timber.planks[i].place
+        == if plank.place == :carried(mover) { :laid(gap) } else { plank.place }
+    }
+  }
+
+  // A builder who lifts or lays stays where they are, with the same load.
+  claim if move is :lift(_) | :lay(_) {
+    now = @builder(mover)
+    now.spot == was.spot and now.pile == was.pile and now.barrow == was.barrow
+  }
+
   // The planks that the rival is using or carrying stay where they are.
   claim every i, plank in before.timber.planks {
     is_in_use = plank.place == :carried(waiting)
