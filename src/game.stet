@@ -33,6 +33,12 @@ spec fn has_every_brick(builder: Builder) -> Bool {
     and 0 <= builder.barrow <= if builder.spot.is_support() { 6 } else { 0 }
 }
 
+spec fn uses_only_a_span_beside(builder: Builder, timber: Timber) -> Bool {
+  gap = builder.span_in_use else return true
+  (gap.from == builder.spot or gap.to == builder.spot)
+    and timber.planks.count(plank => plank.place == :laid(gap)) > 0
+}
+
 // A route lists every spot on the way, from the one where the barrow stands.
 pub type Move = wheel(route: List<Spot>, bricks: Int) | lift(Plank) | lay(Gap) | wade
 
@@ -64,15 +70,30 @@ pub type Game {
   claim @ruby.spot != @otto.spot or not @ruby.spot.is_support()
   // There's only ever one winner.
   claim @ruby.stack < 12 or @otto.stack < 12
+  // The span that a builder is using is never gone, and nobody can hold one from afar.
+  claim uses_only_a_span_beside(@ruby, @timber) and uses_only_a_span_beside(@otto, @timber)
+  // Nobody has more than three turns in a row. Otto's limit is lower, since Ruby wins a tie.
+  claim -2 <= @ruby.turns_spent - @otto.turns_spent <= 3
   // No plank vanishes or appears, and the site stays as it is.
   claim every method {
     @timber.gap_lengths == (old @timber).gap_lengths
       and every i in 0..plank_count { @timber.planks[i].length == (old @timber).planks[i].length }
   }
 
-pub fn Game.new(timber: Timber) -> Game { Game { timber, ruby: Builder {}, otto: Builder {} } }
+pub fn Game.new(timber: Timber) -> Game {
+  // The builders start level, with all their bricks in the yard.
+  claim result.timber == timber and result.ruby == result.otto
+  claim result.ruby.spot == :yard and result.ruby.pile == 12
+
+  Game { timber, ruby: Builder {}, otto: Builder {} }
+}
 
 pub fn Game.builder(self, side: Side) -> Builder {
+  claim result == match side {
+    :ruby => @ruby
+    :otto => @otto
+  }
+
   if side == :ruby { @ruby } else { @otto }
 }
 
@@ -281,6 +302,14 @@ pub fn Game.play(edit self, move: Move) {
       builder.barrow = bricks
       builder.arrive(route[route.size - 1])
       builder.span_in_use = gap_between(route[route.size - 2], builder.spot)
+      prove is_fair_step(
+        before,
+        before.builder(waiting),
+        route[route.size - 2],
+        route[route.size - 1],
+        bricks,
+      )
+      prove uses_only_a_span_beside(builder, @timber)
     }
     :lift(plank) => {
       @timber.move_plank(plank.length, plank.place, :carried(side))

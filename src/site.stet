@@ -11,7 +11,11 @@ pub type Spot = yard | a | b | c | d | e | f | wall
 
 pub const spot_count = 8
 
-pub fn Spot.is_support(self) -> Bool { self != :yard and self != :wall }
+pub fn Spot.is_support(self) -> Bool {
+  claim result == (self is :a | :b | :c | :d | :e | :f)
+
+  self != :yard and self != :wall
+}
 
 // The gaps are listed by column, from the yard to the wall, and then the sideways ones.
 pub table Gap | from: Spot | to: Spot {

@@ -23,6 +23,10 @@ pub type Timber {
   pub readonly gap_lengths: [Length; gap_count],
   pub readonly planks: [Plank; plank_count],
 }
+  // There are two short planks, three medium ones and two long ones.
+  claim every length: Length {
+    @planks.count(plank => plank.length == length) == if length == :medium { 3 } else { 2 }
+  }
   // A plank only lies across a gap that it can reach.
   claim every plank in @planks {
     if plank.place is :laid(gap) { plank.length.reaches(@gap_lengths[Int(gap)]) }
