@@ -187,6 +187,10 @@ pub fn Game.play(edit self, move: Move) {
   spec waiting = mover.rival()
   spec was = before.builder(mover)
 
+  // The other claims are only about calls that end, and don't panic.
+  claim terminates
+  claim never panics except [turn_count_is_full]
+
   // Every fair move is accepted, and no other.
   claim succeeds == is_fair(before, mover, move)
 
@@ -330,5 +334,8 @@ pub fn Game.play(edit self, move: Move) {
     }
   }
 
-  builder.turns_spent += if move is :wade { wading_turns } else { 1 }
+  cost = if move is :wade { wading_turns } else { 1 }
+  builder.turns_spent = Size.of(builder.turns_spent + cost) else turn_count_is_full()
 }
+
+fn turn_count_is_full() -> never { panic("no game lasts 2^56 turns") }
