@@ -70,7 +70,7 @@ pub fn Computer.choose(self, game: Game, level: Level) -> Move {
   best
 }
 
-fn after(game: Game, move: Move) -> Game {
+pub fn after(game: Game, move: Move) -> Game {
   var next = game
   next.play(move) catch _ { panic("only legal moves are searched") }
   next

@@ -1,5 +1,5 @@
 // A game as a conversation: it takes the lines that are typed, and returns the lines to print.
-import ./computer { Computer, Level }
+import ./computer { Computer, Level, after }
 import ./game { Game, Move }
 import ./help
 import ./narration
@@ -40,7 +40,13 @@ pub fn Session.prompt(self) -> Text {
 }
 
 pub fn Session.respond(edit self, line: Str) -> Text? {
-  require not @is_over()
+  proved require not @is_over() and @computer_level() is none
+
+  // A line either makes one fair move, or changes nothing but whether the player has quit.
+  spec before = old self
+  claim identical(self, Session { ..before, has_quit: @has_quit }) or any move: Move {
+    before.game.refusal(move) is none and @game == after(before.game, move)
+  }
 
   command = line.trim().lower_ascii()
   match command {
@@ -62,10 +68,21 @@ pub fn Session.respond(edit self, line: Str) -> Text? {
 }
 
 pub fn Session.play_computer(edit self, level: Level) -> Text {
+  proved require not @is_over() and @computer_level() == level
+
+  // The computer makes one move, by the same rules as a person.
+  spec before = old self
+  claim any move: Move {
+    before.game.refusal(move) is none and @game == after(before.game, move)
+  }
+
   @play(@computer.choose(@game, level)) catch _ { panic("the computer only chooses legal moves") }
 }
 
 fn Session.play(edit self, move: Move) -> Text {
+  claim succeeds == ((old @game).refusal(move) is none)
+  claim if succeeds { @game == after(old @game, move) } else { identical(self, old self) }
+
   before = @game
   @game.play(move)
   @computer.remember(@game)
