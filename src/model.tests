@@ -1,5 +1,5 @@
-// Plays random games beside a plain model of the rules, which calls none of the game's code. The
-// claims say what can't happen, and this also checks that all that should be allowed is.
+// Plays games beside a plain model of the rules, which calls none of the game's code. It's a check
+// on the claims themselves, and on the routes that are found, which no claim covers.
 import random
 import ./game { Game, Move }
 import ./layout
@@ -125,34 +125,84 @@ fn check_same_state(game: Game, model: Model) {
   }
 }
 
-// Every lift and lay, and every load over one gap, whether or not they make sense.
-fn attempts(from: Spot) -> List<Move> {
+// Lists the ways to carry `route` on that visit no spot twice, and cross at most `bare_gaps` gaps
+// with no plank. They ignore the load and the rival, so a fault can come at any step.
+fn Model.ways_on(self, route: List<Spot>, bare_gaps: Int) -> List<List<Spot>> {
+  var found = List<List<Spot>>()
+  for to in Spot.all {
+    if route.has(to) { continue }
+    gap = find_gap(route[route.size - 1], to) else continue
+    bare_gaps_left = bare_gaps - (if @layers(gap) == 0 { 1 } else { 0 })
+    if bare_gaps_left >= 0 {
+      found += [route + [to]] + @ways_on(route + [to], bare_gaps_left)
+    }
+  }
+
+  found
+}
+
+// Every lift and lay, and every load over many routes, whether or not they make sense.
+fn Model.attempts(self, edit rng: random.Rng) -> List<Move> {
   var found: List<Move> = [:wade]
   for gap in Gap.all { found.push(:lay(gap)) }
   for place in Gap.all.map(gap => Place.laid(gap)) + [:rack, :carried(:ruby), :carried(:otto)] {
     for length in Length.all { found.push(:lift(Plank { length, place })) }
   }
 
-  for to in Spot.all {
-    for bricks in -1..=7 { found.push(:wheel([from, to], bricks)) }
+  from = @workers[@turn].spot
+  var routes = @ways_on([from], 1)
+  for to in Spot.all { routes.push_unique([from, to]) }
+
+  // Routes with a stray spot start elsewhere or jump. The others double back, maybe all the way.
+  for route in @ways_on([from], 0) {
+    var strayed = route
+    strayed.insert(rng.below(route.size + 1), Spot.all[rng.below(Spot.all.size)])
+    routes += [strayed, route + route.reversed()[1..2 + rng.below(route.size - 1)]]
+  }
+
+  for route in routes {
+    for bricks in -1..=7 { found.push(:wheel(route, bricks)) }
   }
 
   found
 }
 
+// A wheel is listed if its load goes to the same spot by a route that's no longer.
+fn is_listed(move: Move, legal: [Move]) -> Bool {
+  :wheel(route, bricks) = move else return legal.has(move)
+  legal.any(listed => {
+    listed is :wheel(way, load)
+      and load == bricks
+      and way.last() == route.last()
+      and way.size <= route.size
+  })
+}
+
+// Returns the moves that were tried and allowed.
+fn check_same_moves(game: Game, model: Model, edit rng: random.Rng) -> List<Move> {
+  legal = moves.legal(game)
+  expect legal.all(move => model.allows(move))
+
+  var allowed = List<Move>()
+  for move in model.attempts(edit rng) {
+    is_allowed = model.allows(move)
+    expect (game.refusal(move) is none) == is_allowed
+    expect if is_allowed { is_listed(move, legal) } else { not legal.has(move) }
+    if is_allowed { allowed.push(move) }
+  }
+
+  allowed
+}
+
 test "the rules and the list of moves agree with the model" (seed: Int) {
+  set_time_limit(120s)
   var game = Game.new(layout.from_seed(seed)), rng = random.new(seed)
   var model = Model.new(game.timber)
   for _ in 0..150 {
-    legal = moves.legal(game)
-    expect legal.all(move => model.allows(move))
-    for move in attempts(model.workers[model.turn].spot) {
-      expect (game.refusal(move) is none) == model.allows(move)
-      expect legal.has(move) == model.allows(move)
-    }
+    allowed = check_same_moves(game, model, edit rng)
 
     // Builders who waded as often as they could would seldom get across.
-    choices = legal.filter(move => move != :wade or legal.size == 1 or rng.below(8) == 0)
+    choices = allowed.filter(move => move != :wade or allowed.size == 1 or rng.below(8) == 0)
     chosen = rng.choice(choices) else break
     game.play(chosen)
     model.play(chosen)
