@@ -1,6 +1,7 @@
 // Plays games beside a plain model of the rules, which calls none of the game's code. It's a check
 // on the claims themselves, and on the routes that are found, which no claim covers.
 import random
+import ./computer { Computer }
 import ./game { Game, Move }
 import ./layout
 import ./moves
@@ -51,8 +52,12 @@ fn Model.can_cross(self, from: Spot, to: Spot, bricks: Int) -> Bool {
   is_free and @layers(gap) > 0 and bricks <= @layers(gap) * (6 - meters(@gaps[gap]))
 }
 
+fn Model.winner(self) -> Int? {
+  @workers.find_where(worker => worker.pile + worker.barrow == 0)
+}
+
 fn Model.allows(self, move: Move) -> Bool {
-  if @workers.any(worker => worker.pile + worker.barrow == 0) { return false }
+  if @winner() is not none { return false }
 
   me = @workers[@turn]
   match move {
@@ -117,11 +122,13 @@ fn Model.play(edit self, move: Move) {
 
 fn check_same_state(game: Game, model: Model) {
   expect Int(game.mover()) == model.turn
+  expect game.winner().map(side => Int(side)) == model.winner()
   expect game.timber.planks[..] == model.planks
   for i, builder in [game.ruby, game.otto] {
     worker = model.workers[i]
     expect builder.spot == worker.spot and builder.span_in_use == worker.span
     expect builder.pile == worker.pile and builder.barrow == worker.barrow
+    expect builder.stack == 12 - worker.pile - worker.barrow
   }
 }
 
@@ -208,4 +215,57 @@ test "the rules and the list of moves agree with the model" (seed: Int) {
     model.play(chosen)
     check_same_state(game, model)
   }
+}
+
+// Random builders seldom win, so here the computer makes three moves in four. Returns each position
+// with the move that was made there.
+fn check_whole_game(seed: Int) -> List<(Game, Move)> {
+  var game = Game.new(layout.from_seed(seed)), rng = random.new(seed)
+  var model = Model.new(game.timber), computer = Computer.new(seed)
+  var history = List<(Game, Move)>()
+  while rng.choice(check_same_moves(game, model, edit rng)) is some(any_move) {
+    expect history.size < 2000
+
+    chosen = if rng.below(4) == 0 { any_move } else { computer.choose(game, :easy) }
+    expect model.allows(chosen)
+    history.push((game, chosen))
+    game.play(chosen)
+    model.play(chosen)
+    computer.remember(game)
+    check_same_state(game, model)
+  }
+
+  // The loop only ends once the rules and the model both refuse everything.
+  expect game.winner() is not none
+  history
+}
+
+test "they agree over a whole game, to the win and after it" (seed: Int) {
+  set_time_limit(120s)
+  _ = check_whole_game(seed)
+}
+
+test "those games reach the cases that short ones miss" {
+  set_time_limit(120s)
+  games = List.filled_by(80, check_whole_game)
+  for side in Side.all {
+    expect games.any(history => history.last()?.0.mover() == side)
+  }
+
+  var loads = Set<Int>(), last_piles = Set<Int>()
+  var has_waded_laden = false
+  for history in games {
+    for (game, move) in history {
+      builder = game.builder(game.mover())
+      if move is :wheel(route, bricks) and route.last() == :wall { loads.add(bricks) }
+      if builder.spot == :yard and builder.pile < 6 { last_piles.add(builder.pile) }
+      if move == :wade and builder.barrow > 0 and game.timber.carried_by(game.mover()) is not none {
+        has_waded_laden = true
+      }
+    }
+  }
+
+  expect loads == Set.of([0, 1, 2, 3, 4, 5, 6])
+  expect last_piles == Set.of([1, 2, 3, 4, 5])
+  expect has_waded_laden
 }
