@@ -4,7 +4,7 @@ import random
 import ./game { Builder, Game, Move }
 import ./moves
 import ./planner
-import ./site { Gap }
+import ./site { Gap, Length }
 import ./timber { Side }
 
 pub table Level | moves_ahead: Int {
@@ -21,12 +21,19 @@ const rival_weight = 1
 const win = 1_000_000
 const repeat_penalty = 10 * win
 
-// What has to change for a game to be getting anywhere.
-data Position { planks_laid: List<Int>, builders: List<Builder>, mover: Side }
+// What has to change for a game to be getting anywhere. Carried planks count, or wading to be rid
+// of a useless one would look no different from wheeling it back to the yard.
+data Position {
+  planks_laid: List<Int>,
+  planks_carried: List<Length?>,
+  builders: List<Builder>,
+  mover: Side,
+}
 
 fn Position.of(game: Game) -> Position {
   Position {
     planks_laid: Gap.all.map(gap => game.timber.count_at(:laid(gap))),
+    planks_carried: Side.all.map(side => game.timber.carried_by(side)),
     builders: Side.all.map(side => Builder {
       ..game.builder(side),
       span_in_use: none,
