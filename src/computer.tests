@@ -51,9 +51,9 @@ test "pruning doesn't change a score" (seed: Int, turns: u8, side: Side) {
   expect search(game, side, 3, Int.min_value(), Int.max_value()) == plain_minimax(game, side, 3)
 }
 
-fn winner_of(seed: Int, ruby: Level, otto: Level) -> Side? {
+fn winner_of(seed: Int, ruby: Level, otto: Level, move_limit: Int = 300) -> Side? {
   var game = Game.new(layout.from_seed(seed)), computer = Computer.new(seed)
-  for _ in 0..300 {
+  for _ in 0..move_limit {
     if game.winner() is not none { break }
     game.play(computer.choose(game, if game.mover() == :ruby { ruby } else { otto }))
     computer.remember(game)
@@ -73,4 +73,9 @@ test "games end, and normal mostly beats easy from either side" {
   }
 
   expect wins >= 15
+}
+
+test "a game between two computers ends on any site" (seed: Int) {
+  set_time_limit(120s)
+  expect winner_of(seed, :easy, :easy, move_limit: 2000) is not none
 }
