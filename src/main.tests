@@ -30,6 +30,12 @@ test "a bad option is refused" with scenarios {
   })
 }
 
+test "the cost of wading is stated before the first move" with scenarios {
+  with_program(() => {
+    expect run_command("--seed 1", input: "").stdout.contains("wade back, at a cost of 3 turns.")
+  })
+}
+
 test "the instructions fit in 80 columns" with scenarios {
   with_program(() => {
     for line in run_command("--seed 1", input: "help\nrules\n").stdout.lines() {

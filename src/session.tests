@@ -1,4 +1,5 @@
-import ./fixtures { game_after, road }
+import ./fixtures { game_after, random_game, road }
+import ./site { Spot }
 
 fn against(otto: Player) -> Session { Session.new(game_after(road, []), :human, otto, seed: 0) }
 
@@ -27,6 +28,61 @@ type Verb = wheel | lift | lay | wade
 test "any line is answered" (verb: Verb, rest: Text) {
   var session = against(:human)
   expect session.respond("{verb.name} {rest}") is not none
+}
+
+type Word = spot(Spot) | number(Int) | rack | long
+
+test "so is any line of the game's own words, in the middle of a game" (
+  seed: Int,
+  turns: u8,
+  lines: List<(Verb, List<Word>)>,
+) {
+  var session = Session.new(random_game(seed, turns), :human, :human, seed)
+  for (verb, words) in lines {
+    if session.is_over() { break }
+    rest = words.map(word => match word {
+      :spot(spot) => "{spot.name}"
+      :number(number) => "{number}"
+      :rack => "rack"
+      :long => "long"
+    })
+
+    expect session.respond("{verb.name} {rest.join(" ")}") is not none
+  }
+}
+
+test "a refused move is explained, and costs nothing" {
+  var session = against(:human)
+  check_refused(edit session, "wheel yard 1", "You're there already.")
+  check_refused(edit session, "wheel a 7", "You can load from 0 to 6 bricks.")
+  check_refused(edit session, "wheel a e 1", "No gap joins a to e.")
+  check_refused(edit session, "wheel c 0", "There's no plank across yard-c.")
+  check_refused(edit session, "lift ya long", "There's no plank of that length there.")
+  check_refused(edit session, "lay ya", "You have no plank to lay. Lift one first.")
+
+  _ = session.respond("wheel a 2")
+  check_refused(edit session, "wheel a d 1", "Your rival's barrow is in the way at a.")
+  check_refused(edit session, "lift ya", "Your rival is using that plank.")
+
+  _ = session.respond("lift rack")
+  check_refused(
+    edit session,
+    "wheel d 3",
+    "Your barrow has 2 bricks, and is only loaded in the yard.",
+  )
+  check_refused(edit session, "lift d-e", "You can't reach that from where you stand.")
+
+  _ = session.respond("lift a-d")
+  check_refused(edit session, "lift rack", "You're already carrying a plank.")
+
+  _ = session.respond("lay ya")
+  check_refused(edit session, "lay ya", "That span is already doubled.")
+}
+
+fn check_refused(edit session: Session, line: Str, reason: Str) {
+  before = session
+  expect session.respond(line) == reason
+  expect session == before
 }
 
 test "the computer has three turns while a person wades, and then the map is drawn" {

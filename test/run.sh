@@ -19,3 +19,9 @@ while read -r line <&4; do
   case $line in *'Your move'*) echo quit >&3 ;; esac
 done
 wait $!
+
+# Input that can't be read, here a folder, exits with 2.
+status=0
+"$PROGRAM" --seed 1 < . > out 2> errors || status=$?
+test "$status" -eq 2
+grep -q '^planks: ' errors
