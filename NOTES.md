@@ -10,7 +10,7 @@ SPEC.md is a brief, so these were decided here.
 - **How far can a builder reach to lift?** To the gaps beside them, but from the yard a winch reaches
   every gap. Without it, the planks could all end up out of both builders' reach.
 - **Can a game be drawn?** No. The brief gives no limit on turns, so two people can stall for as long
-  as they like.
+  as they like. Whether one builder can hold the other off for ever, by perfect play, isn't known.
 
 ## Rules that must always hold
 1. My barrow never crosses a span that can't bear its load, or a gap with no plank.
@@ -20,6 +20,7 @@ SPEC.md is a brief, so these were decided here.
 5. A plank only lies across a gap that it can reach.
 6. The first full stack wins, and bricks only get there by barrow.
 7. A move that's refused costs me nothing, and the computer plays by the same rules as I do.
+8. A move that the rules allow is never refused.
 
 ## Other rules
 - A barrow takes up to 6 bricks, and is only loaded in the yard. It's tipped out when it stops at the
@@ -35,7 +36,7 @@ SPEC.md is a brief, so these were decided here.
   the wall, and two on the rack. Each of the three columns of gaps has one of each length.
 - The computer looks 2, 4 or 6 moves ahead, by its level, and a hint is the hardest level's move.
 - The computer avoids repeating a position, even if that loses it the game, so that it doesn't stall
-  by stealing the same plank for ever.
+  by stealing the same plank for ever, or by carrying about one that it can't lay.
 - The same seed, players and moves give the same game. Nothing is saved.
 - Commands can be in either case. A win, `quit` and the end of the input all exit with 0. A bad option
   or unreadable input exits with 2.

@@ -44,24 +44,43 @@ So she has to find a second long plank, or go round by e with `lift c-f` and `la
 ## What's proved
 
 These hold for every move, whether a person or the computer makes it. The claims are mostly in
-src/game.stet and src/timber.stet.
+src/game.stet and src/timber.stet. What makes a move fair is said again, apart from the code, in
+src/fairness.stet.
 
-- A barrow only crosses gaps that have a plank, and whose planks bear its load.
-- The planks that your rival is using or carrying don't move on your turn.
-- There are always the same seven planks, and each builder always has 12 bricks in all.
+- Every fair move is accepted, and no other. A move that's refused changes nothing.
+- A barrow only crosses gaps that have a plank, and whose planks bear its load. It never enters the
+  support where your rival stands, even on the way to somewhere else.
+- You only lift from a gap beside you, or in the yard from the rack or any gap. You only lay across
+  a gap beside you.
+- A lift or a lay moves just that one plank, and leaves you and your bricks where they were. Wheeling
+  moves no plank.
+- The planks that your rival is using or carrying don't move on your turn. A span that's in use
+  always has a plank, and is beside its user.
+- There are always the same seven planks, and each builder always has 12 bricks in all, which start
+  in the yard.
 - Until someone wins, wading is always allowed on your turn. It puts you in the yard, your load on
-  your pile and your plank on the rack, and it costs three turns.
+  your pile and your plank on the rack, and it costs three turns. Nobody has more than three turns
+  in a row.
 - A plank only lies across a gap that it can reach, with at most one other.
 - A stack only grows by a load wheeled to the wall. A full one wins, and nobody moves after that.
-- A move that's refused changes nothing, and the computer never chooses one.
+- A line that you type makes at most one move, and on its own turn the computer makes exactly one.
+  Both have to be fair, and the computer never chooses a move that's refused.
+- Checking and making a move always ends, and can't crash in a game of fewer than 2^56 turns.
+
+The proofs stop at the rules. They take the table of which spots each gap joins as given, and say
+nothing of what's printed.
 
 ## What's only tested
 
-- That a fair wheel, lift or lay is accepted, that you can't reach too far, and that you can't wheel
-  past your rival. Random games are compared with a separate model of the rules.
-- Laying out a site, finding routes, reading commands, and all that's printed, including that the
-  map shows every plank and brick.
-- That the computer delivers, steals and finishes its games.
+- That the table of gaps is right, and how a site is laid out.
+- That a line is read as the move that you meant, and the reason that's given for a refusal.
+- That `wheel` finds a shortest route if there is one, and that no choice is missed when moves are
+  listed. These and the rules are compared with a separate model, over random games and over whole
+  games to the win.
+- All that's printed, including that the map shows every plank and brick, and the exit codes.
+- That the computer delivers, steals and finishes its games. It's played against itself, and against
+  five rivals who only steal, hoard or block (src/rivals.tests). The easy level is tried on generated
+  sites, normal on ten and hard on one. A cleverer rival might still hold it off for ever.
 
-It isn't proved that the program can't crash. Indexes and sums that the compiler couldn't prove safe
-are checked as it runs.
+Apart from checking and making a move, it isn't proved that the program can't crash, or that the
+computer's search ends. Indexes and sums that the compiler couldn't prove safe are checked as it runs.

@@ -306,6 +306,8 @@ pub fn Game.play(edit self, move: Move) {
       builder.barrow = bricks
       builder.arrive(route[route.size - 1])
       builder.span_in_use = gap_between(route[route.size - 2], builder.spot)
+
+      // The last step was fair, so the span that's now in use has a plank.
       prove is_fair_step(
         before,
         before.builder(waiting),
