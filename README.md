@@ -52,8 +52,8 @@ src/fairness.stet.
   support where your rival stands, even on the way to somewhere else.
 - You only lift from a gap beside you, or in the yard from the rack or any gap. You only lay across
   a gap beside you.
-- A lift or a lay moves just that one plank, and leaves you and your bricks where they were. Wheeling
-  moves no plank.
+- A lift or a lay moves just that one plank, and leaves you and your bricks where they were.
+  Wheeling moves no plank.
 - The planks that your rival is using or carrying don't move on your turn. A span that's in use
   always has a plank, and is beside its user.
 - There are always the same seven planks, and each builder always has 12 bricks in all, which start
@@ -79,8 +79,9 @@ nothing of what's printed.
   games to the win.
 - All that's printed, including that the map shows every plank and brick, and the exit codes.
 - That the computer delivers, steals and finishes its games. It's played against itself, and against
-  five rivals who only steal, hoard or block (src/rivals.tests). The easy level is tried on generated
-  sites, normal on ten and hard on one. A cleverer rival might still hold it off for ever.
+  five rivals who only steal, hoard or block (src/rivals.tests). The easy level is tried on
+  generated sites, normal on ten and hard on one. A cleverer rival might still hold it off for ever.
 
 Apart from checking and making a move, it isn't proved that the program can't crash, or that the
-computer's search ends. Indexes and sums that the compiler couldn't prove safe are checked as it runs.
+computer's search ends. Indexes and sums that the compiler couldn't prove safe are checked as it
+runs.
