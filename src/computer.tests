@@ -1,5 +1,6 @@
 import ./fixtures { game_after, random_game, road }
 import ./layout
+import ./notation
 import ./site { Spot }
 
 const way_out: List<Spot> = [:yard, :a, :d, :e, :wall]
@@ -37,6 +38,46 @@ test "it avoids a position that it has seen" {
 
   computer.remember(after(game, favorite))
   expect computer.choose(game, :normal) != favorite
+}
+
+// The computer sees each position on the way, as it does in a session.
+fn replay(seed: Int, typed: Str) -> (Game, Computer) {
+  var game = Game.new(layout.from_seed(seed)), computer = Computer.new(seed)
+  for line in typed.split(',') {
+    game.play(notation.parse(game, line))
+    computer.remember(game)
+  }
+
+  (game, computer)
+}
+
+// On site 8, this leaves Ruby one move from winning, unless Otto stands in her way.
+const ruby_threatens = """
+  lift ya long, lift rack medium, wheel f 3, wheel b 3, lay fw, wheel e 3, wheel w 3, wheel w 3,
+  wheel y 0, wheel y 0, wheel w 3, wheel w 3, wheel y 0, wheel y 0, wheel w 3, wheel w 3,
+  wheel y 0, wheel b 0, lift rack medium, lay yb, lay yc, wheel f 0, lift yb short, lift cf short,
+  wheel e 3, lay fw, lay ef, lift fw long, lift be medium, lay cf, lay be, lift ef short,
+  lift ef long, wheel b 0, lay ef
+  """
+
+test "it stops a winning delivery, even by a move that looks like a repeat" {
+  (game, computer) = replay(8, ruby_threatens)
+  expect computer.choose(game, each(Level.all)) == :wheel([:b, :yard, :c, :f], 0)
+}
+
+// On site 95, this leaves Ruby a win that Otto can't stop, if she lays b-c.
+const ruby_can_force = """
+  lift ef medium, lift ab long, lay yc, wheel c 6, lift rack long, lay cf, lay yb, lift yc medium,
+  lift yb long, wheel f 6, lay yc, lay fw, wheel c 6, lift cf long, lift bc short, lay fw, lay cf,
+  wheel w 6, wheel w 6, wheel y 0, wheel c 0, lift rack medium, lift cf short, lay ya, lay cf,
+  lift yc long, wheel y 0, wheel w 4, wheel w 4, wheel y 0, wheel f 0, wheel c 2, lift fw long,
+  lay bc, lay ef, lift yc short, lift ef long, lay bc, lay fw, wheel b 2, lift fw medium,
+  lift bc long, wheel c 0, lay bc, lay yc, lift bc short, lift bc long, lay bc
+  """
+
+test "it takes a sure win, even by a move that looks like a repeat" {
+  (game, computer) = replay(95, ruby_can_force)
+  expect computer.choose(game, each(Level.normal, Level.hard)) == :lay(:b_c)
 }
 
 fn plain_minimax(game: Game, side: Side, depth: Int) -> Int {
