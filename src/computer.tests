@@ -80,6 +80,61 @@ test "it takes a sure win, even by a move that looks like a repeat" {
   expect computer.choose(game, each(Level.normal, Level.hard)) == :lay(:b_c)
 }
 
+// Whether `side` wins within this many moves, whatever the rival does. It uses no scores.
+fn can_force_win(game: Game, side: Side, moves_left: Int) -> Bool {
+  if moves_left == 0 or game.winner() is not none { return game.winner() == side }
+
+  if game.mover() == side {
+    moves.legal(game).any(move => can_force_win(after(game, move), side, moves_left - 1))
+  } else {
+    moves.legal(game).all(move => can_force_win(after(game, move), side, moves_left - 1))
+  }
+}
+
+// The positions from which the last moves of a game between two computers were made.
+fn endgame(seed: Int, length: Size) -> List<Game> {
+  var game = Game.new(layout.from_seed(seed)), computer = Computer.new(seed)
+  var positions = List<Game>()
+  while game.winner() is none {
+    positions.push(game)
+    game.play(computer.choose(game, :easy))
+    computer.remember(game)
+  }
+
+  copy positions.last_items(length)
+}
+
+// As far as the level looks ahead, no listed move wins sooner than its choice, or loses later.
+fn check_endgame(seed: Int, level: Level) {
+  var rng = random.new(seed)
+  for game in endgame(seed, level.moves_ahead + 2) {
+    options = moves.legal(game).map(move => after(game, move))
+    var computer = Computer.new(seed)
+    for option in options {
+      for _ in 0..[0, 1, 2, 50][rng.below(4)] { computer.remember(option) }
+    }
+
+    chosen = after(game, computer.choose(game, level))
+    (me, rival) = (game.mover(), game.mover().rival())
+    for depth in 0..level.moves_ahead {
+      expect can_force_win(chosen, me, depth)
+        == options.any(option => can_force_win(option, me, depth))
+      expect can_force_win(chosen, rival, depth)
+        == options.all(option => can_force_win(option, rival, depth))
+    }
+  }
+}
+
+test "whatever it has seen, it wins as soon and loses as late as it can" (seed: Int) {
+  set_time_limit(120s)
+  for level in [Level.easy, :normal] { check_endgame(seed, level) }
+}
+
+test "so does the hard level, on five sites" {
+  set_time_limit(120s)
+  check_endgame(each(0..5), :hard)
+}
+
 fn plain_minimax(game: Game, side: Side, depth: Int) -> Int {
   if depth == 0 or game.winner() is not none { return score(game, side, depth) }
 
