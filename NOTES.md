@@ -35,8 +35,10 @@ SPEC.md is a brief, so these were decided here.
 - The planks are two short, three medium and two long. Five start on the site, none of them touching
   the wall, and two on the rack. Each of the three columns of gaps has one of each length.
 - The computer looks 2, 4 or 6 moves ahead, by its level, and a hint is the hardest level's move.
-- The computer avoids repeating a position, even if that loses it the game, so that it doesn't stall
-  by stealing the same plank for ever, or by carrying about one that it can't lay.
+- As far as it looks, the computer wins as soon as it can and loses as late as it can. So it stops
+  the same winning threat as often as you make it.
+- Otherwise it avoids a position like one that it has seen, so that it doesn't stall by stealing the
+  same plank for ever, or by carrying about one that it can't lay.
 - The same seed, players and moves give the same game. Nothing is saved.
 - Commands can be in either case. A win, `quit` and the end of the input all exit with 0. A bad option
   or unreadable input exits with 2.

@@ -17,9 +17,9 @@ pub table Level | moves_ahead: Int {
 const own_weight = 3
 const rival_weight = 1
 
-// Each of these outweighs all that comes before it.
-const win = 1_000_000
-const repeat_penalty = 10 * win
+// A repeat outweighs any estimate, and a win or a loss outweighs all the repeats in a game.
+const repeat_penalty = 1_000_000
+const win = 1_000_000_000 * repeat_penalty
 
 // What has to change for a game to be getting anywhere. Carried planks count, or wading to be rid
 // of a useless one would look no different from wheeling it back to the yard.
@@ -43,8 +43,8 @@ fn Position.of(game: Game) -> Position {
   }
 }
 
-// It steers clear of positions that it has seen. Otherwise it could put off losing by taking the
-// same plank for ever.
+// It steers clear of positions that it has seen, unless the game is at stake. Otherwise it could
+// take the same plank for ever, and never build.
 pub type Computer { seed: Int, times_seen: Map<Position, Int> = Map() }
 
 pub fn Computer.new(seed: Int) -> Computer { Computer { seed } }
@@ -100,10 +100,10 @@ fn search(game: Game, side: Side, depth: Int, floor: Int, ceiling: Int) -> Int {
   if is_own_turn { low } else { high }
 }
 
-// A win with more moves to spare is a sooner one.
+// A win with more moves to spare is a sooner one, and is never put off to avoid a repeat.
 fn score(game: Game, side: Side, moves_to_spare: Int) -> Int {
   if game.winner() is some(winner) {
-    margin = win + moves_to_spare * 100 * planner.turn
+    margin = win * (1 + moves_to_spare)
     return if winner == side { margin } else { -margin }
   }
 
