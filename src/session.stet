@@ -20,17 +20,30 @@ pub type Session {
   computer: Computer,
   has_quit: Bool = false,
 }
+  // Neither builder changes hands during a game.
+  claim every method { @ruby == old @ruby and @otto == old @otto }
 
 pub fn Session.new(game: Game, ruby: Player, otto: Player, seed: Int) -> Session {
+  claim result.game == game and result.ruby == ruby and result.otto == otto and not result.has_quit
+
   Session { game, ruby, otto, computer: Computer.new(seed) }
 }
 
 // The level at which the computer plays this turn, or none if it's a person's.
 pub fn Session.computer_level(self) -> Level? {
+  claim (result is none) == match @game.mover() {
+    :ruby => @ruby == :human
+    :otto => @otto == :human
+  }
+
   if @game.mover() == :ruby { @ruby.level } else { @otto.level }
 }
 
-pub fn Session.is_over(self) -> Bool { @has_quit or @game.winner() is not none }
+pub fn Session.is_over(self) -> Bool {
+  claim result == (@has_quit or @game.ruby.stack == 12 or @game.otto.stack == 12)
+
+  @has_quit or @game.winner() is not none
+}
 
 pub fn Session.map(self) -> Text { "\n{picture.draw(@game)}\n" }
 
@@ -47,6 +60,8 @@ pub fn Session.respond(edit self, line: Str) -> Text? {
   claim identical(self, Session { ..before, has_quit: @has_quit }) or any move: Move {
     before.game.refusal(move) is none and @game == after(before.game, move)
   }
+
+  claim @has_quit == (line.trim().lower_ascii() == "quit")
 
   command = line.trim().lower_ascii()
   match command {
@@ -76,12 +91,15 @@ pub fn Session.play_computer(edit self, level: Level) -> Text {
     before.game.refusal(move) is none and @game == after(before.game, move)
   }
 
+  claim not @has_quit
+
   @play(@computer.choose(@game, level)) catch _ { panic("the computer only chooses legal moves") }
 }
 
 fn Session.play(edit self, move: Move) -> Text {
   claim succeeds == ((old @game).refusal(move) is none)
   claim if succeeds { @game == after(old @game, move) } else { identical(self, old self) }
+  claim @has_quit == old @has_quit
 
   before = @game
   @game.play(move)
