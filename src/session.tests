@@ -1,4 +1,5 @@
 import ./fixtures { game_after, random_game, road }
+import ./moves
 import ./site { Spot }
 
 fn against(otto: Player) -> Session { Session.new(game_after(road, []), :human, otto, seed: 0) }
@@ -107,4 +108,34 @@ test "a hint can be typed as it is, and asking for help changes nothing" {
 
   _ = session.respond(hint.trim_prefix("Try: "))
   expect session.game.otto.turns_spent > 0
+}
+
+// The claims would let `respond` ignore every move, and `moves.legal` has only the shortest routes.
+test "a fair move that's typed is made, by the very route that's spelled out" (
+  seed: Int,
+  turns: u8,
+) {
+  game = random_game(seed, turns)
+  for move in moves.legal(game) {
+    check_made(game, notation.write(move), move)
+
+    :wheel(route, bricks) = move else continue
+    for onward in Spot.all.map(spot => route + [spot]) {
+      longer: Move = :wheel(onward, bricks)
+      if game.refusal(longer) is not none { continue }
+      check_made(game, "wheel {onward.map(spot => spot.name).join(" ")} {bricks}", longer)
+    }
+  }
+}
+
+fn check_made(game: Game, line: Str, move: Move) {
+  var session = Session.new(game, :human, :human, seed: 0)
+  _ = session.respond(line)
+  expect session.game == after(game, move)
+}
+
+test "doubling back puts the span ahead in use" {
+  var session = against(:human)
+  _ = session.respond("wheel a d a 3")
+  check_refused(edit session, "lift a-d", "Your rival is using that plank.")
 }
