@@ -5,12 +5,18 @@ SPEC.md is a brief, so these were decided here.
 - **When is a plank "in use"?** Barrows never stop on a span, so a builder is taken to use the span
   that they last laid or crossed. The rival can't lift from it. Its user can, but gives it up to do
   so. If use lasted for only one turn, a rival could undo every attempt to double a span, for ever.
+  SPEC.md could also mean that not even its user can lift it. Then nobody could cross the site by
+  picking up the plank behind them.
+- **May a route double back?** Yes. `wheel a d a 3` stops at a with a-d in use, which guards the span
+  ahead. The computer only takes shortest routes, so a person has choices that it never weighs. The
+  alternatives are to refuse a route that visits a spot twice, or to have it search these too.
 - **What does wading cost, and where does the load go?** Three turns. The bricks go back on the
   wader's pile, and a carried plank goes on the rack in the yard.
 - **How far can a builder reach to lift?** To the gaps beside them, but from the yard a winch reaches
   every gap. Without it, the planks could all end up out of both builders' reach.
 - **Can a game be drawn?** No. The brief gives no limit on turns, so two people can stall for as long
   as they like. Whether one builder can hold the other off for ever, by perfect play, isn't known.
+  Nor is it known that two computers always finish. The alternative is a draw by repetition.
 
 ## Rules that must always hold
 1. My barrow never crosses a span that can't bear its load, or a gap with no plank.

@@ -65,6 +65,9 @@ src/fairness.stet.
 - A stack only grows by a load wheeled to the wall. A full one wins, and nobody moves after that.
 - A line that you type makes at most one move, and on its own turn the computer makes exactly one.
   Both have to be fair, and the computer never chooses a move that's refused.
+- A session keeps the players that it starts with, and the computer never takes a person's turn.
+  It's only over when a stack is full or you type `quit`, though the program also stops if its input
+  ends or its input or output fails.
 - Checking and making a move always ends, and can't crash in a game of fewer than 2^56 turns.
 
 The proofs stop at the rules. They take the table of which spots each gap joins as given, and say
@@ -73,11 +76,14 @@ nothing of what's printed.
 ## What's only tested
 
 - That the table of gaps is right, and how a site is laid out.
-- That a line is read as the move that you meant, and the reason that's given for a refusal.
-- That `wheel` finds a shortest route if there is one, and that no choice is missed when moves are
-  listed. These and the rules are compared with a separate model, over random games and over whole
-  games to the win.
+- That the options choose the players, that a line is read as the move that you meant and that move
+  is made, and the reason that's given for a refusal.
+- That `wheel` finds a shortest route if there is one, and that no lift, lay or destination is
+  missed when moves are listed. These and the rules are compared with a separate model, over random
+  games and over whole games to the win. `moves`, hints and the computer use only that one route,
+  though another that you spell out may leave a different span in use.
 - All that's printed, including that the map shows every plank and brick, and the exit codes.
+- That the computer takes a win and puts off a loss, as far as it looks, whatever it has seen before.
 - That the computer delivers, steals and finishes its games. It's played against itself, and against
   five rivals who only steal, hoard or block (src/rivals.tests). The easy level is tried on
   generated sites, normal on ten and hard on one. A cleverer rival might still hold it off for ever.
