@@ -1,22 +1,10 @@
 # Notes
 
 ## Open questions
-SPEC.md is a brief, so these were decided here.
-- **When is a plank "in use"?** Barrows never stop on a span, so a builder is taken to use the span
-  that they last laid or crossed. The rival can't lift from it. Its user can, but gives it up to do
-  so. If use lasted for only one turn, a rival could undo every attempt to double a span, for ever.
-  SPEC.md could also mean that not even its user can lift it. Then nobody could cross the site by
-  picking up the plank behind them.
-- **May a route double back?** Yes. `wheel a d a 3` stops at a with a-d in use, which guards the span
-  ahead. The computer only takes shortest routes, so a person has choices that it never weighs. The
-  alternatives are to refuse a route that visits a spot twice, or to have it search these too.
-- **What does wading cost, and where does the load go?** Three turns. The bricks go back on the
-  wader's pile, and a carried plank goes on the rack in the yard.
-- **How far can a builder reach to lift?** To the gaps beside them, but from the yard a winch reaches
-  every gap. Without it, the planks could all end up out of both builders' reach.
-- **Can a game be drawn?** No. The brief gives no limit on turns, so two people can stall for as long
-  as they like. Whether one builder can hold the other off for ever, by perfect play, isn't known.
-  Nor is it known that two computers always finish. The alternative is a draw by repetition.
+- **What if something else changes the file that a game is kept in?** Say that a second game is
+  resumed from it, or another file is given its name. The file is meant to be updated after every
+  move, but saving must never harm another file. So it's left alone, and each update, or `save` to
+  that name, says `Couldn't save to FILE.` The alternative is to overwrite whatever has the name.
 
 ## Rules that must always hold
 1. My barrow never crosses a span that can't bear its load, or a gap with no plank.
@@ -27,17 +15,27 @@ SPEC.md is a brief, so these were decided here.
 6. The first full stack wins, and bricks only get there by barrow.
 7. A move that's refused costs me nothing, and the computer plays by the same rules as I do.
 8. A move that the rules allow is never refused.
+9. A game that I resume or take back is exactly the game that it was then. With the same players
+   and moves, I get the same replies and hints as if I'd played straight through.
+10. No record, however it's edited, gives a position that fair moves couldn't reach.
+11. Saving never harms another file, and stopping the program never leaves half a record.
 
 ## Other rules
 - A barrow takes up to 6 bricks, and is only loaded in the yard. It's tipped out when it stops at the
   wall or the yard, and not when it passes through them. A carried plank adds nothing to its load.
 - One turn wheels a barrow any distance, but it has to end somewhere new. If only the destination is
   typed, it takes a shortest route that bears the load.
+- A route is typed with spaces or hyphens, and may double back. `wheel a-d-a 3` stops at a with a-d
+  in use. The computer only takes shortest routes.
 - A support holds one barrow, which blocks the way. The yard and the wall hold both.
 - A builder carries one plank, and lays it only across a gap beside them. If `lift` names no length,
   it takes the longest plank there.
-- A span that's in use can still be crossed or doubled by the rival. If both use it, neither can lift.
+- A builder lifts from the gaps beside them, but from the yard a winch reaches every gap.
+- A builder may lift from the span that they're using, which gives it up. The rival can still cross
+  or double it. If both use it, neither can lift.
+- Wading puts the load back on the wader's pile, and a carried plank on the rack.
 - There's no passing. Wading is allowed even from the yard, so there's always a move.
+- There's no draw, and no limit on turns.
 - The planks are two short, three medium and two long. Five start on the site, none of them touching
   the wall, and two on the rack. Each of the three columns of gaps has one of each length.
 - The computer looks 2, 4 or 6 moves ahead, by its level, and a hint is the hardest level's move.
@@ -45,6 +43,17 @@ SPEC.md is a brief, so these were decided here.
   the same winning threat as often as you make it.
 - Otherwise it avoids a position like one that it has seen, so that it doesn't stall by stealing the
   same plank for ever, or by carrying about one that it can't lay.
-- The same seed, players and moves give the same game. Nothing is saved.
-- Commands can be in either case. A win, `quit` and the end of the input all exit with 0. A bad option
-  or unreadable input exits with 2.
+- The same seed, players and moves give the same game. Nothing is saved without `save` or `--resume`.
+- `undo` takes back the latest move of a builder whom a person now plays, and every move since.
+- After a win in which a person plays, only `undo`, `history`, `save`, `map`, `rules`, `help` and
+  `quit` work. Two computers stop at the result.
+- `save` refuses any name that exists, even as a folder or a broken link, unless the game is being
+  kept under it. Names are compared as they're spelled, so `./game.txt` isn't `game.txt`.
+- A refused or failed `save` doesn't change where the game is kept. After a failed update, the next
+  one writes the whole record. If the file has been removed, it's made again.
+- Resuming doesn't write to the record. A change of players reaches it at the next move, undo or
+  `save`, which also puts a record that was edited by hand into the usual form.
+- A record's four opening lines come in a fixed order, and have to be right even if the options
+  replace its players. If it ends before them, the missing line is the one after its last.
+- Commands can be in either case. A win, `quit` and the end of the input all exit with 0. A bad
+  option, unreadable input, or a bad or unreadable record exits with 2.
