@@ -17,7 +17,7 @@ pub fn commands() -> Text {
     Moves:
       wheel d 3       load 3 bricks in the yard, and wheel them to d
       wheel wall      wheel on with the load that you have
-      wheel a b e 3   choose the route yourself
+      wheel a b e 3   choose the route yourself, with spaces or as a-b-e
       lift a-d        lift the longest plank there, or name one: lift a-d short
       lift rack       the same, from the rack in the yard
       lay yard-a      lay your plank across a gap beside you
@@ -36,6 +36,7 @@ pub fn rules() -> Text {
 
     WHEEL as far as you like, over spans that bear your load. Load up to {full_barrow} bricks
       in the yard. They stay in the barrow until you stop at the wall or the yard.
+      A route may double back, so long as it ends somewhere new.
       You can't enter a support where your rival stands. A span bears, in bricks:
                       short gap   medium gap   long gap
           one plank       {capacities(1)}

@@ -36,6 +36,12 @@ test "the cost of wading is stated before the first move" with scenarios {
   })
 }
 
+test "the rules say that a route may double back" with scenarios {
+  with_program(() => {
+    expect run_command("--seed 1", input: "rules\n").stdout.contains("A route may double back")
+  })
+}
+
 test "the instructions fit in 80 columns" with scenarios {
   with_program(() => {
     for line in run_command("--seed 1", input: "help\nrules\n").stdout.lines() {

@@ -48,7 +48,8 @@ fn parse_gap(words: [Str]) -> Gap? {
 
 fn parse_wheel(game: Game, words: [Str]) -> Move {
   load = (words.last() else fail Mistake.bad_wheel).to_int()
-  names = if load is none { words } else { words[..words.size - 1] }
+  route = if load is none { words } else { words[..words.size - 1] }
+  names = route.flat_map(word => word.split('-').list())
   spots = names.filter_map(parse_spot)
   if spots.is_empty() or spots.size < names.size { fail Mistake.bad_wheel }
 

@@ -16,6 +16,17 @@ test "a route is found, unless it's spelled out" {
   expect parse(game_after(road, []), "wheel b a d 2") == :wheel([:yard, :b, :a, :d], 2)
 }
 
+test "a route can have hyphens" {
+  game = game_after(road, [])
+  line = each("wheel yard-a-d 2", "wheel y-a-d 2", "wheel a-d 2", "wheel yard-a d 2")
+  expect parse(game, line) == :wheel([:yard, :a, :d], 2)
+  expect parse(game, "wheel yard-a-d-a 2") == :wheel([:yard, :a, :d, :a], 2)
+  expect game.refusal(parse(game, "wheel a -2")) == :load_out_of_range(6)
+  for rest in ["- 2", "a- 2", "-a 2", "a--d 2", "a - d 2", "a-z 2", "a-2"] {
+    expect parse(game, "wheel {rest}") fails :bad_wheel
+  }
+}
+
 test "the load only has to be given in the yard" {
   expect parse(game_after(road, []), "wheel wall") fails :no_load
 
