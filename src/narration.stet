@@ -1,5 +1,6 @@
 // Tells the players what a move did, or why it was refused.
 import ./game { Game, Move, Refusal, wading_turns }
+import ./history { History }
 import ./moves
 import ./notation { gap_name }
 import ./site { Gap, Spot }
@@ -14,6 +15,17 @@ pub fn describe(before: Game, move: Move, after: Game) -> Text {
   }
 
   "{before.mover().title} {deed}"
+}
+
+pub fn list_history(history: History) -> Text {
+  if history.steps.is_empty() { return "No moves yet." }
+
+  var lines = List<Text>()
+  for i, step in history.steps {
+    lines.push("{i + 1}. {describe(step.before, step.move, history.game_after(i + 1))}")
+  }
+
+  lines.join("\n")
 }
 
 fn brick_count(bricks: Int) -> Text { bricks.with_noun("brick", "bricks") }

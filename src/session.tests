@@ -21,7 +21,7 @@ test "questions, mistakes and refused moves cost nothing" {
   expect session.respond("map") == session.map()
   expect session.respond("lift c-f") == "There's no plank there."
   expect session.respond("wheel wall 4") == "The span a-d only bears 3 bricks."
-  expect session.game == game_after(road, [])
+  expect session.game() == game_after(road, [])
 }
 
 type Verb = wheel | lift | lay | wade
@@ -103,11 +103,11 @@ test "a hint can be typed as it is, and asking for help changes nothing" {
   _ = session.respond("wheel d 3")
   before = session
   hint = session.respond("hint") else panic("there's always a hint")
-  expect session.respond("moves") == narration.list_moves(before.game)
+  expect session.respond("moves") == narration.list_moves(before.game())
   expect session == before
 
   _ = session.respond(hint.trim_prefix("Try: "))
-  expect session.game.otto.turns_spent > 0
+  expect session.game().otto.turns_spent > 0
 }
 
 // The claims would let `respond` ignore every move, and `moves.legal` has only the shortest routes.
@@ -131,11 +131,25 @@ test "a fair move that's typed is made, by the very route that's spelled out" (
 fn check_made(game: Game, line: Str, move: Move) {
   var session = Session.new(game, :human, :human, seed: 0)
   _ = session.respond(line)
-  expect session.game == after(game, move)
+  expect session.game() == after(game, move)
 }
 
 test "doubling back puts the span ahead in use" {
   var session = against(:human)
   _ = session.respond("wheel a d a 3")
   check_refused(edit session, "lift a-d", "Your rival is using that plank.")
+}
+
+test "history numbers the moves as they were told, and costs nothing" {
+  var session = against(:human)
+  expect session.respond("history") == "No moves yet."
+
+  for line in ["lift rack", "wheel a 9", "wheel d 3", "lay ya"] { _ = session.respond(line) }
+  before = session
+  expect session.respond("History") == """
+    1. Ruby takes a long plank from the rack.
+    2. Otto wheels 3 bricks along yard-a-d.
+    3. Ruby doubles yard-a, which now bears 8 bricks.
+    """
+  expect session == before
 }
