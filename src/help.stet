@@ -26,6 +26,7 @@ pub fn commands() -> Text {
     These cost no turn:
       moves           list what you can do now
       hint            ask what the computer would do
+      undo            take back your latest move, and every move since
       history         list the moves so far
       map, rules, help, quit
     """

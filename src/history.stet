@@ -41,6 +41,15 @@ pub fn History.play(edit self, move: Move) {
   @steps.push(Step { before, move })
 }
 
+// Takes back all but this many moves.
+pub fn History.rewind(edit self, count: Size) {
+  require count <= @steps.size
+  claim @steps == (old @steps)[..count] and @game == (old self).game_after(count)
+
+  @game = @game_after(count)
+  @steps.truncate(count)
+}
+
 // The computer that has watched these moves. It's made afresh for each choice, so that it can't
 // remember anything but the moves that stand.
 pub fn History.computer(self, seed: Int) -> Computer {

@@ -28,6 +28,11 @@ pub fn list_history(history: History) -> Text {
   lines.join("\n")
 }
 
+// Like the numbers of turns and moves, this has no commas, which `with_noun` would add.
+pub fn move_count(count: Int) -> Text {
+  if count == 1 { "1 move" } else { "{count} moves" }
+}
+
 fn brick_count(bricks: Int) -> Text { bricks.with_noun("brick", "bricks") }
 
 fn wheeling(route: [Spot], bricks: Int) -> Text {

@@ -32,6 +32,7 @@ test "each kind of move is told" {
   }
 }
 
+expect [0, 1, 2, 10_000].map(move_count) == ["0 moves", "1 move", "2 moves", "10000 moves"]
 expect explain(:too_heavy(:a_d, 3)) == "The span a-d only bears 3 bricks."
 expect explain(:too_short(:short, :long)) == "A short plank can't reach across a long gap."
 

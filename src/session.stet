@@ -6,6 +6,7 @@ import ./history { History }
 import ./narration
 import ./notation
 import ./picture
+import ./timber { Side }
 
 pub table Player | level: Level? {
   human          | none
@@ -29,6 +30,15 @@ pub fn Session.new(game: Game, ruby: Player, otto: Player, seed: Int) -> Session
 
 fn Session.game(self) -> Game { @history.game }
 
+fn Session.player(self, side: Side) -> Player {
+  claim result == match side {
+    :ruby => @ruby
+    :otto => @otto
+  }
+
+  if side == :ruby { @ruby } else { @otto }
+}
+
 // The level at which the computer plays this turn, or none if it's a person's.
 pub fn Session.computer_level(self) -> Level? {
   claim (result is none) == match @game().mover() {
@@ -36,7 +46,7 @@ pub fn Session.computer_level(self) -> Level? {
     :otto => @otto == :human
   }
 
-  if @game().mover() == :ruby { @ruby.level } else { @otto.level }
+  @player(@game().mover()).level
 }
 
 pub fn Session.is_over(self) -> Bool {
@@ -55,10 +65,14 @@ pub fn Session.prompt(self) -> Text {
 pub fn Session.respond(edit self, line: Str) -> Text? {
   proved require not @is_over() and @computer_level() is none
 
-  // A line either makes one fair move, or changes nothing but whether the player has quit.
+  // Apart from undo, a line either makes one fair move, or leaves the game and its moves alone.
   spec before = old self
-  claim identical(self, Session { ..before, has_quit: @has_quit }) or any move: Move {
-    before.game().refusal(move) is none and @game() == after(before.game(), move)
+  claim if line.trim().lower_ascii() == "undo" {
+    is_undone(before, self)
+  } else {
+    identical(self, Session { ..before, has_quit: @has_quit }) or any move: Move {
+      before.game().refusal(move) is none and @game() == after(before.game(), move)
+    }
   }
 
   claim @has_quit == (line.trim().lower_ascii() == "quit")
@@ -75,12 +89,41 @@ pub fn Session.respond(edit self, line: Str) -> Text? {
     "map" => @map()
     "moves" => narration.list_moves(@game())
     "history" => narration.list_history(@history)
+    "undo" => @undo()
     "hint" => "Try: {notation.write(@choose(:hard))}"
     else => {
       move = notation.parse(@game(), command) catch mistake { return mistake.message }
       @play(move) catch refusal { narration.explain(refusal) }
     }
   }
+}
+
+// The latest move of a person is gone with all that followed, and the game is as it was before it.
+// If no person has moved, nothing has changed.
+spec fn is_undone(before: Session, now: Session) -> Bool {
+  steps = before.history.steps
+  kept = now.history.steps.size
+  if every step in steps { before.player(step.before.mover()) != :human } { return now == before }
+
+  kept < steps.size
+    and now.history.steps == steps[..kept]
+    and now.history.game == steps[kept].before
+    and every i in kept..steps.size {
+      (before.player(steps[i].before.mover()) == :human) == (i == kept)
+    }
+}
+
+fn Session.undo(edit self) -> Text {
+  claim is_undone(old self, self)
+
+  // The computer can't replay the moves before the person has had a say.
+  claim if self != old self { @computer_level() is none and @game().winner() is none }
+
+  kept = @history.steps.find_last_where(step => @player(step.before.mover()) == :human)
+    else return "There's nothing to take back."
+  taken_back = @history.steps.size - kept
+  @history.rewind(kept)
+  "Took back {narration.move_count(taken_back)}.\n{@map()}"
 }
 
 pub fn Session.play_computer(edit self, level: Level) -> Text {

@@ -1,4 +1,7 @@
+import random
+import ./computer { Computer }
 import ./fixtures { game_after, random_game, road }
+import ./layout
 import ./moves
 import ./site { Spot }
 
@@ -152,4 +155,74 @@ test "history numbers the moves as they were told, and costs nothing" {
     3. Ruby doubles yard-a, which now bears 8 bricks.
     """
   expect session == before
+}
+
+fn let_computer_play(edit session: Session) {
+  while not session.is_over() and session.computer_level() is some(level) {
+    _ = session.play_computer(level)
+  }
+}
+
+test "undo takes back a person's move and the computer's replies, until there are none" {
+  var session = against(:easy)
+  start = session
+  _ = session.respond("wheel a 2")
+  let_computer_play(edit session)
+  second_turn = session
+  _ = session.respond("wade")
+  let_computer_play(edit session)
+
+  expect session.respond("undo") == "Took back 4 moves.\n{second_turn.map()}"
+  expect session == second_turn
+  expect session.respond("UNDO") == "Took back 2 moves.\n{start.map()}"
+  expect session == start
+  check_refused(edit session, "undo", "There's nothing to take back.")
+}
+
+test "between two people, it takes back one move" {
+  var session = against(:human)
+  _ = session.respond("wade")
+  waded = session
+  _ = session.respond("lift rack")
+  expect session.respond("undo") == "Took back 1 move.\n{waded.map()}"
+  expect session == waded
+}
+
+test "the computer's opening move can't be taken back" {
+  var session = Session.new(game_after(road, []), :easy, :human, seed: 0)
+  let_computer_play(edit session)
+  check_refused(edit session, "undo", "There's nothing to take back.")
+}
+
+// The model keeps a whole copy of the game and of a computer that watches it, to go back to.
+test "after any moves and undos, the computer plays as if it had seen only the moves that stand" (
+  seed: Int,
+  person: Side,
+) {
+  var game = Game.new(layout.from_seed(seed)), watcher = Computer.new(seed), rng = random.new(seed)
+  (ruby, otto) = if person == :ruby { (Player.human, Player.easy) } else { (:easy, :human) }
+  var session = Session.new(game, ruby, otto, seed), copies = List<(Game, Computer)>()
+  for _ in 0..80 {
+    if game.winner() is not none { break }
+
+    if game.mover() != person {
+      _ = session.play_computer(:easy)
+      game.play(watcher.choose(game, :easy))
+      watcher.remember(game)
+    } else if rng.below(3) == 0 {
+      _ = session.respond("undo")
+      if copies.pop() is some(earlier) {
+        game = earlier.0
+        watcher = earlier.1
+      }
+    } else {
+      move = rng.choice(moves.legal(game)) else panic("wading is legal")
+      _ = session.respond(notation.write(move))
+      copies.push((game, watcher))
+      game.play(move)
+      watcher.remember(game)
+    }
+
+    expect session.game() == game
+  }
 }
