@@ -18,21 +18,28 @@ Options is cli.Cli { ruby as "--ruby", otto as "--otto" }
 // A random seed is kept short, so that it's easy to type again.
 const random_seeds = 100_000
 
+fn say(message: Text?) {
+  if message is some(text) { Console.print(text) }
+}
+
 fn run(edit session: Session) {
   var input = io.stdin()
   Console.print(session.map())
+  say(session.outcome())
   while not session.is_over() {
+    moves_before = session.moves_made()
     if session.computer_level() is some(level) {
       Console.print(session.play_computer(level))
-      continue
+    } else {
+      Console.print(session.prompt())
+      line = input.read_line() else break
+      say(session.respond(line.utf8_lossy()))
     }
 
-    Console.print(session.prompt())
-    line = input.read_line() else break
-    if session.respond(line.utf8_lossy()) is some(reply) { Console.print(reply) }
+    if session.moves_made() != moves_before { say(session.outcome()) }
   }
 
-  Console.print(session.farewell())
+  say(session.farewell())
 }
 
 fn main() -> u8 {

@@ -50,12 +50,31 @@ test "the instructions fit in 80 columns" with scenarios {
   })
 }
 
+const game_over = "Game over. Type undo, history, save or quit.\n"
+
+// What's printed from the result on, if each wade that comes too late is refused.
+fn ending(outcome: Str, late_wades: Int) -> Text {
+  "{outcome}\n{game_over}" + "The game is over.\n{game_over}".repeat(late_wades)
+}
+
 test "the computer beats a player who only wades" with scenarios {
   with_program(() => {
     lost = run_command("--seed 1", input: "wade\n".repeat(20))
-    expect lost.exit_code == 0 and lost.stdout.ends_with("Otto wins, by 12 bricks to 0!\n")
+    late_wades = 20 - lost.stdout.count("Ruby wades")
+    expect lost.exit_code == 0
+    expect lost.stdout.ends_with(ending("Otto wins, by 12 bricks to 0!", late_wades))
 
     swapped = run_command("--seed 1 --ruby easy --otto human", input: "wade\n".repeat(20))
-    expect swapped.stdout.ends_with("Ruby wins, by 12 bricks to 0!\n")
+    late_for_otto = 20 - swapped.stdout.count("Otto wades")
+    expect swapped.stdout.ends_with(ending("Ruby wins, by 12 bricks to 0!", late_for_otto))
+  })
+}
+
+test "two computers stop at the result" with scenarios {
+  with_program(() => {
+    watched = run_command("--seed 1 --ruby easy --otto easy", input: "undo\n")
+    expect watched.exit_code == 0 and not watched.stdout.contains("Game over")
+    expect watched.stdout.count(" wins, by ") == 1
+    expect watched.stdout.lines().last() is some(line) and line.contains(" wins, by ")
   })
 }

@@ -39,25 +39,39 @@ fn Session.player(self, side: Side) -> Player {
   if side == :ruby { @ruby } else { @otto }
 }
 
-// The level at which the computer plays this turn, or none if it's a person's.
-pub fn Session.computer_level(self) -> Level? {
-  claim (result is none) == match @game().mover() {
-    :ruby => @ruby == :human
-    :otto => @otto == :human
-  }
+pub fn Session.moves_made(self) -> Size { @history.steps.size }
 
-  @player(@game().mover()).level
+// The level at which the computer plays this turn, or none if it's a person's or there isn't one.
+pub fn Session.computer_level(self) -> Level? {
+  claim (result is none)
+    == (@is_won() or match @game().mover() {
+      :ruby => @ruby == :human
+      :otto => @otto == :human
+    })
+
+  if @is_won() { none } else { @player(@game().mover()).level }
 }
 
-pub fn Session.is_over(self) -> Bool {
-  claim result == (@has_quit or @game().ruby.stack == 12 or @game().otto.stack == 12)
+fn Session.is_won(self) -> Bool {
+  claim result == (@game().ruby.stack == 12 or @game().otto.stack == 12)
 
-  @has_quit or @game().winner() is not none
+  @game().winner() is not none
+}
+
+fn Session.is_watched(self) -> Bool { @ruby != :human and @otto != :human }
+
+// A person stays after a win, since they may want to take it back or save it.
+pub fn Session.is_over(self) -> Bool {
+  claim result == (@has_quit or (@is_won() and @ruby != :human and @otto != :human))
+
+  @has_quit or (@is_won() and @is_watched())
 }
 
 pub fn Session.map(self) -> Text { "\n{picture.draw(@game())}\n" }
 
 pub fn Session.prompt(self) -> Text {
+  if @is_won() { return "Game over. Type undo, history, save or quit." }
+
   side = @game().mover()
   "Turn {@game().builder(side).turns_spent + 1}. Your move, {side.title} ({picture.marker(side)})."
 }
@@ -87,9 +101,10 @@ pub fn Session.respond(edit self, line: Str) -> Text? {
     "help" | "?" => help.commands()
     "rules" => help.rules()
     "map" => @map()
-    "moves" => narration.list_moves(@game())
     "history" => narration.list_history(@history)
     "undo" => @undo()
+    _ if @is_won() => narration.explain(:game_over)
+    "moves" => narration.list_moves(@game())
     "hint" => "Try: {notation.write(@choose(:hard))}"
     else => {
       move = notation.parse(@game(), command) catch mistake { return mistake.message }
@@ -150,14 +165,17 @@ fn Session.play(edit self, move: Move) -> Text {
   before = @game()
   @history.play(move)
 
-  // The map waits until a person has to move, unless they're only watching.
+  // The map waits until a person has to move or someone wins, unless they're only watching.
   story = narration.describe(before, move, @game())
-  is_watched = @ruby != :human and @otto != :human
-  if is_watched or @is_over() or @computer_level() is none { "{story}\n{@map()}" } else { story }
+  if @is_watched() or @computer_level() is none { "{story}\n{@map()}" } else { story }
 }
 
-pub fn Session.farewell(self) -> Text {
-  winner = @game().winner() else return "Tools down. The game is left unfinished."
+pub fn Session.outcome(self) -> Text? {
+  winner = try @game().winner()
   score = "{@game().builder(winner).stack} bricks to {@game().builder(winner.rival()).stack}"
   "{winner.title} wins, by {score}!"
+}
+
+pub fn Session.farewell(self) -> Text? {
+  if @is_won() { none } else { "Tools down. The game is left unfinished." }
 }

@@ -43,7 +43,6 @@ test "so is any line of the game's own words, in the middle of a game" (
 ) {
   var session = Session.new(random_game(seed, turns), :human, :human, seed)
   for (verb, words) in lines {
-    if session.is_over() { break }
     rest = words.map(word => match word {
       :spot(spot) => "{spot.name}"
       :number(number) => "{number}"
@@ -158,9 +157,7 @@ test "history numbers the moves as they were told, and costs nothing" {
 }
 
 fn let_computer_play(edit session: Session) {
-  while not session.is_over() and session.computer_level() is some(level) {
-    _ = session.play_computer(level)
-  }
+  while session.computer_level() is some(level) { _ = session.play_computer(level) }
 }
 
 test "undo takes back a person's move and the computer's replies, until there are none" {
@@ -225,4 +222,29 @@ test "after any moves and undos, the computer plays as if it had seen only the m
 
     expect session.game() == game
   }
+}
+
+test "after a win, a person can look back and undo, but can't play on" {
+  var session = against(:easy), last_turn = session
+  while not session.is_won() {
+    last_turn = session
+    _ = session.respond("wade")
+    let_computer_play(edit session)
+  }
+
+  expect not session.is_over() and session.farewell() is none
+  expect session.outcome() == "Otto wins, by 12 bricks to 0!"
+  expect session.prompt() == "Game over. Type undo, history, save or quit."
+  for line in ["wade", "wheel a 1", "lift", "moves", "hint", "dance", "undo 2"] {
+    check_refused(edit session, line, "The game is over.")
+  }
+
+  expect session.respond(" ") is none
+  expect session.respond("map") == session.map()
+  expect session.respond("rules") == help.rules()
+  expect session.respond(each("help", "?")) == help.commands()
+  expect session.respond("history") == narration.list_history(session.history)
+
+  _ = session.respond("undo")
+  expect session == last_turn and session.outcome() is none
 }

@@ -14,6 +14,7 @@ while read -r line <&4; do
       read -r _prompt <&4
       echo "${hint#Try: }" >&3
       ;;
+    'Game over.'*) echo quit >&3 ;;
     Ruby* | Otto*) echo "$line" >> played ;;
   esac
 done
