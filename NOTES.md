@@ -54,6 +54,7 @@
 - Resuming doesn't write to the record. A change of players reaches it at the next move, undo or
   `save`, which also puts a record that was edited by hand into the usual form.
 - A record's four opening lines come in a fixed order, and have to be right even if the options
-  replace its players. If it ends before them, the missing line is the one after its last.
+  replace its players. If it ends before them, the missing line is the one after its last. A
+  byte order mark at its start is ignored.
 - Commands can be in either case. A win, `quit` and the end of the input all exit with 0. A bad
   option, unreadable input, or a bad or unreadable record exits with 2.

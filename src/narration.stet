@@ -43,7 +43,7 @@ fn wheeling(route: [Spot], bricks: Int) -> Text {
     else => "."
   }
 
-  "wheels {load} along {route.map(spot => spot.name).join("-")}{ending}"
+  "wheels {load} along {notation.route_name(route)}{ending}"
 }
 
 fn lifting(before: Game, plank: Plank) -> Text {

@@ -90,6 +90,8 @@ fn parse_lift(game: Game, words: [Str]) -> Move {
 
 pub fn gap_name(gap: Gap) -> Text { "{gap.from.name}-{gap.to.name}" }
 
+pub fn route_name(route: [Spot]) -> Text { route.map(spot => spot.name).join("-") }
+
 pub fn place_name(place: Place) -> Text {
   match place {
     :rack => "rack"
@@ -106,4 +108,9 @@ pub fn write(move: Move) -> Text {
     :lay(gap) => "lay {gap_name(gap)}"
     :wade => "wade"
   }
+}
+
+// This spells a route out, since another to the same spot may leave a different span in use.
+pub fn write_in_full(move: Move) -> Text {
+  if move is :wheel(route, bricks) { "wheel {route_name(route)} {bricks}" } else { write(move) }
 }

@@ -15,9 +15,17 @@ pub table Player | level: Level? {
   hard           | :hard
 }
 
-pub type Session { history: History, ruby: Player, otto: Player, seed: Int, has_quit: Bool = false }
-  // Neither builder changes hands during a game.
-  claim every method { @ruby == old @ruby and @otto == old @otto }
+pub type Session {
+  pub readonly history: History,
+  pub readonly ruby: Player,
+  pub readonly otto: Player,
+  pub readonly seed: Int,
+  has_quit: Bool = false,
+}
+  // Neither builder changes hands during a session, and its seed stays the same.
+  claim every method {
+    @ruby == old @ruby and @otto == old @otto and @seed == old @seed
+  }
 
 pub fn Session.new(game: Game, ruby: Player, otto: Player, seed: Int) -> Session {
   claim result.game() == game
@@ -25,7 +33,11 @@ pub fn Session.new(game: Game, ruby: Player, otto: Player, seed: Int) -> Session
     and result.otto == otto
     and not result.has_quit
 
-  Session { history: History.new(game), ruby, otto, seed }
+  Session.resume(History.new(game), ruby, otto, seed)
+}
+
+pub fn Session.resume(take history: History, ruby: Player, otto: Player, seed: Int) -> Session {
+  Session { history, ruby, otto, seed }
 }
 
 fn Session.game(self) -> Game { @history.game }
