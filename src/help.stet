@@ -28,6 +28,7 @@ pub fn commands() -> Text {
       hint            ask what the computer would do
       undo            take back your latest move, and every move since
       history         list the moves so far
+      save game.txt   keep the game in that file from now on
       map, rules, help, quit
     """
 }

@@ -1,5 +1,5 @@
 // These tests run the real main on a simulated machine.
-import server/scenarios { run_command }
+import server/scenarios { becomes_true, read_file, run_command, start_command }
 
 fn with_program(scene: fn()) { scenarios.run(main, autostart: false, scene) }
 
@@ -76,5 +76,25 @@ test "two computers stop at the result" with scenarios {
     expect watched.exit_code == 0 and not watched.stdout.contains("Game over")
     expect watched.stdout.count(" wins, by ") == 1
     expect watched.stdout.lines().last() is some(line) and line.contains(" wins, by ")
+  })
+}
+
+const opening = "planks record\nseed 1\nruby human\notto normal\n"
+
+test "the file is up to date whenever a move or an undo has been told" with scenarios {
+  with_program(() => {
+    game = start_command("--seed 1")
+    for (line, told, moves) in [
+      ("save game.txt", "Keeping this game in game.txt.", ""),
+      ("wheel f 3", "Otto winches", "wheel yard-c-f 3\nlift b-c long\n"),
+      ("undo", "Took back", ""),
+    ] {
+      game.type_text("{line}\n")
+      expect becomes_true(1s, () => game.stdout().contains(told))
+      expect read_file("game.txt") == opening + moves
+    }
+
+    game.close_input()
+    expect game.wait_for_exit(1s) == 0
   })
 }

@@ -26,6 +26,12 @@ pub fn parse(game: Game, line: Str) -> Move {
   }
 }
 
+// For the command `save`, returns the rest of the line, which may be empty, in its own case.
+pub fn file_to_save(line: Str) -> Str? {
+  command = try line.words().first()
+  if command.lower_ascii() == "save" { line.trim()[command.size..].trim() } else { none }
+}
+
 fn parse_spot(word: Str) -> Spot? {
   match word {
     "y" => :yard

@@ -62,3 +62,10 @@ test "nonsense is explained" {
     expect parse(game, "lay {rest}") fails :bad_lay
   }
 }
+
+test "a file's name is the rest of the line" {
+  expect file_to_save(" SAVE\t My  Game.txt ") == "My  Game.txt"
+  expect file_to_save("save save") == "save"
+  expect file_to_save(each("save", " Save ")) == ""
+  expect file_to_save(each("", "saved", "savegame.txt", "wade save", "ééé")) is none
+}

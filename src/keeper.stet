@@ -1,0 +1,84 @@
+// Keeps a game's record in a file. Every write replaces the whole file, or leaves it as it was.
+import io
+import system
+
+type KeptFile {
+  name: Text,
+  path: Path,
+  // What the file may hold if nothing else has changed it. A write that fails may still have
+  // landed, so this has what was there before the latest one, too.
+  own_versions: List<List<u8>>,
+}
+
+type NameTaken {}
+type ChangedByAnother {}
+
+fn KeptFile.create(name: Str, record: [u8]) -> KeptFile {
+  claim if succeeds { result.name == name }
+
+  // The person at the keyboard chooses the file, and it may be anywhere. Only `save_new` is sure
+  // not to replace one, but it can fail for some other reason before it finds the name taken.
+  path = system.any_path(name)
+  if io.exists(path) { fail NameTaken {} }
+  io.save_new(path, record) catch io.Error { reason: :exists, .. } { fail NameTaken {} }
+
+  KeptFile { name, path, own_versions: [copy record] }
+}
+
+fn KeptFile.write(edit self, record: [u8]) {
+  claim @name == old @name
+
+  path = @path
+  io.update(path, found => {
+    if found is some(bytes) {
+      if not @own_versions.has(copy bytes) { fail ChangedByAnother {} }
+      @own_versions = [copy bytes]
+    }
+
+    @own_versions.push(copy record)
+    copy record
+  })
+}
+
+pub type Keeper { file: KeptFile? = none }
+
+pub fn Keeper.new() -> Keeper { Keeper {} }
+
+fn Keeper.name(self) -> Text? { @file?.name }
+
+// Answers the command `save NAME`.
+pub fn Keeper.save(edit self, name: Str, record: Str) -> Text {
+  if name.is_empty() { return "Name a file, as in: save game.txt" }
+
+  @keep_in(name, record) catch e {
+    return if e is NameTaken(_) {
+      "{name} already exists. Choose another name."
+    } else {
+      apology(name)
+    }
+  }
+
+  "Keeping this game in {name}."
+}
+
+fn Keeper.keep_in(edit self, name: Str, record: [u8]) {
+  // A save that's refused or fails doesn't change where the game is kept.
+  claim if succeeds { @name() == name } else { @name() == (old self).name() }
+
+  if edit @file is some(file) and file.name == name {
+    file.write(record)
+  } else {
+    @file = KeptFile.create(name, record)
+  }
+}
+
+// Returns a warning if the write fails. The record is only made if the game is being kept.
+pub fn Keeper.update(edit self, record: fn() -> Text) -> Text? {
+  claim @name() == (old self).name()
+
+  edit file = @file else return none
+  file.write(record()) catch _ { return apology(file.name) }
+  none
+}
+
+fn apology(name: Str) -> Text { "Couldn't save to {name}." }
