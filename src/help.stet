@@ -28,7 +28,7 @@ pub fn commands() -> Text {
       hint            ask what the computer would do
       undo            take back your latest move, and every move since
       history         list the moves so far
-      save game.txt   keep the game in that file from now on
+      save game.txt   keep the game in that file, to go on later with --resume
       map, rules, help, quit
     """
 }

@@ -44,6 +44,11 @@ pub type Keeper { file: KeptFile? = none }
 
 pub fn Keeper.new() -> Keeper { Keeper {} }
 
+// `record` is what has just been read from the file.
+pub fn Keeper.resume(name: Str, path: Path, record: [u8]) -> Keeper {
+  Keeper { file: KeptFile { name, path, own_versions: [copy record] } }
+}
+
 fn Keeper.name(self) -> Text? { @file?.name }
 
 // Answers the command `save NAME`.

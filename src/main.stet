@@ -5,18 +5,22 @@ import ./game { Game }
 import ./help
 import ./keeper { Keeper }
 import ./layout
+import ./narration
 import ./notation
 import ./record
 import ./session { Player, Session }
 
 // Planks Across the Mud: a wheelbarrow race over a shared handful of planks.
 data Options {
-  seed: Int?,              // play on the site with this number, and not on a random one
-  ruby: Player = :human,   // who plays Ruby, who goes first
-  otto: Player = :normal,  // who plays Otto
-}
+  seed: Int?,         // play on the site with this number, and not on a random one
+  ruby: Player?,      // who plays Ruby, who goes first; in a new game, human by default
+  otto: Player?,      // who plays Otto; in a new game, normal by default
+  resume: cli.File?,  // carry on with the game that was saved in this file
+} where seed is none or resume is none, "--seed can't be used with --resume"
 
-Options is cli.Cli { ruby as "--ruby", otto as "--otto" }
+Options is cli.Cli {
+  ruby as "--ruby", otto as "--otto", resume as "--resume FILE"
+}
 
 // A random seed is kept short, so that it's easy to type again.
 const random_seeds = 100_000
@@ -57,12 +61,27 @@ fn run(edit session: Session, take keeper: Keeper) {
   say(session.farewell())
 }
 
+fn start(options: Options) {
+  seed = options.seed else Random.below(random_seeds)
+  game = Game.new(layout.from_seed(seed))
+  var session = Session.new(game, options.ruby else :human, options.otto else :normal, seed)
+  Console.print(help.welcome(seed))
+  run(edit session, Keeper.new())
+}
+
+fn resume(file: cli.File, options: Options) {
+  saved = io.read(file.path())
+  var session = record.read(saved.utf8_lossy(), options.ruby, options.otto)
+  Console.print(help.welcome(session.seed))
+  Console.print("Resumed {file.text()} after {narration.move_count(session.moves_made())}.")
+  run(edit session, Keeper.resume(file.text(), file.path(), saved))
+}
+
 fn main() -> u8 {
   options = cli.read<Options>("planks") catch e { return cli.report(e) }
-  seed = options.seed else Random.below(random_seeds)
-  var session = Session.new(Game.new(layout.from_seed(seed)), options.ruby, options.otto, seed)
-  Console.print(help.welcome(seed))
-  run(edit session, Keeper.new()) catch e { return io.report(2, "planks: {e}") }
+  (if options.resume is some(file) { resume(file, options) } else { start(options) }) catch e {
+    return io.report(2, "planks: {e}")
+  }
 
   0
 }

@@ -1,5 +1,7 @@
 // These tests run the real main on a simulated machine.
-import server/scenarios { becomes_true, read_file, run_command, start_command }
+import server/scenarios {
+  CommandResult, becomes_true, read_file, run_command, start_command, write_file,
+}
 
 fn with_program(scene: fn()) { scenarios.run(main, autostart: false, scene) }
 
@@ -96,5 +98,56 @@ test "the file is up to date whenever a move or an undo has been told" with scen
 
     game.close_input()
     expect game.wait_for_exit(1s) == 0
+  })
+}
+
+test "a bad or unreadable record prints only its fault, and is left as it is" with scenarios {
+  with_program(() => {
+    write_file("bad.txt", "{opening}\nlay c-f\n")
+    expect run_command("--resume bad.txt", input: "wade\n") == CommandResult {
+      exit_code: 2,
+      stderr: "planks: line 6: You have no plank to lay. Lift one first.\n",
+    }
+
+    expect read_file("bad.txt") == "{opening}\nlay c-f\n"
+
+    write_file("bytes.txt", concat([opening, "wade ", [0xff]]))
+    expect run_command("--resume bytes.txt")
+      == CommandResult { exit_code: 2, stderr: "planks: line 5: That isn't a move.\n" }
+
+    for name in ["missing.txt", "."] {
+      unread = run_command("--resume {name}")
+      expect unread.exit_code == 2 and unread.stdout == "" and unread.stderr.starts_with("planks: ")
+    }
+  })
+}
+
+test "a resumed game is kept under its name, with its new players" with scenarios {
+  with_program(() => {
+    write_file("game.txt", "{opening}Wheel f 3")
+    looked = run_command("--resume game.txt --otto human", input: "history\nmud\n")
+    expect looked.stdout.contains("\nResumed game.txt after 1 move.\n\n YARD")
+    expect read_file("game.txt") == "{opening}Wheel f 3"
+
+    played = run_command("--resume game.txt --otto human", input: "wade\nsave game.txt\n")
+    expect played.stdout.contains("Keeping this game in game.txt.")
+    expect read_file("game.txt") == opening.replace("normal", "human") + "wheel yard-c-f 3\nwade\n"
+  })
+}
+
+test "two computers finish a record as they would have, from any of its moves" with scenarios {
+  with_program(() => {
+    write_file("whole.txt", "planks record\nseed 8\nruby easy\notto easy\n")
+    resumed = run_command("--resume whole.txt").stdout
+    expect resumed.replace("Resumed whole.txt after 0 moves.\n", "")
+      == run_command("--seed 8 --ruby easy --otto easy").stdout
+
+    whole = read_file("whole.txt") else panic("it was just written")
+    for lines in 4..=whole.lines().size {
+      write_file("part.txt", whole.lines()[..lines].join("\n") + "\n")
+      finished = run_command("--resume part.txt").stdout
+      expect resumed.ends_with(finished.lines()[6..].join("\n") + "\n")
+      expect read_file("part.txt") == whole
+    }
   })
 }

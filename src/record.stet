@@ -1,4 +1,5 @@
 // A session as plain text. Reading one plays its moves, so the rules judge each of them.
+import system
 import ./game { Game }
 import ./history { History }
 import ./layout
@@ -8,6 +9,10 @@ import ./session { Player, Session }
 import ./timber { Side }
 
 pub data BadLine { number: Int, reason: Text }
+
+pub BadLine is Shown {
+  fn text(self) -> LogLine { "line {@number}: {system.unquoted_line(@reason)}" }
+}
 
 const title = "planks record"
 
