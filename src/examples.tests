@@ -1,0 +1,282 @@
+// The owner's examples of undo, history, saving and resuming, through the real main.
+import server/scenarios { read_file, run_command, write_file }
+import ./main
+
+fn with_program(scene: fn()) { scenarios.run(main.main, autostart: false, scene) }
+
+// What's printed after the welcome. Of each map, this keeps only the lines below the drawing.
+fn transcript(arguments: Str, input: Str) -> Text {
+  ended = run_command(arguments, input)
+  expect ended.exit_code == 0 and ended.stderr == ""
+  expect ended.stdout.starts_with("PLANKS ACROSS THE MUD (seed 1)\n")
+  ended.stdout.lines()[5..].filter(line => not line.is_empty() and line.get(6) != '|').join("\n")
+}
+
+test "moves are listed and taken back, against the computer" with scenarios {
+  with_program(() => {
+    expect transcript(
+      "--seed 1",
+      "history\nundo\nwheel f 3\nwade\nhistory\nundo\nUNDO\nundo\nwheel yard-c-f 3\nhistory\nquit\n",
+    ) == """
+       Rack: short, medium
+       @ Ruby  pile 12  barrow 0  stack [............] 0/12
+       & Otto  pile 12  barrow 0  stack [............] 0/12
+      Turn 1. Your move, Ruby (@).
+      No moves yet.
+      Turn 1. Your move, Ruby (@).
+      There's nothing to take back.
+      Turn 1. Your move, Ruby (@).
+      Ruby wheels 3 bricks along yard-c-f.
+      Otto winches in a long plank from b-c.
+       Rack: short, medium
+       @ Ruby  pile 9   barrow 3  stack [............] 0/12
+       & Otto  pile 12  barrow 0  stack [............] 0/12  has a long plank
+      Turn 2. Your move, Ruby (@).
+      Ruby wades back to the yard, at a cost of 3 turns. The load goes on the pile.
+      Otto wheels 2 bricks along yard-c-f.
+      Otto lays a plank across f-wall, which now bears 2 bricks.
+      Otto wheels 2 bricks along f-wall, and stacks the load!
+       Rack: short, medium
+       @ Ruby  pile 12  barrow 0  stack [............] 0/12
+       & Otto  pile 10  barrow 0  stack [##..........] 2/12
+      Turn 5. Your move, Ruby (@).
+      1. Ruby wheels 3 bricks along yard-c-f.
+      2. Otto winches in a long plank from b-c.
+      3. Ruby wades back to the yard, at a cost of 3 turns. The load goes on the pile.
+      4. Otto wheels 2 bricks along yard-c-f.
+      5. Otto lays a plank across f-wall, which now bears 2 bricks.
+      6. Otto wheels 2 bricks along f-wall, and stacks the load!
+      Turn 5. Your move, Ruby (@).
+      Took back 4 moves.
+       Rack: short, medium
+       @ Ruby  pile 9   barrow 3  stack [............] 0/12
+       & Otto  pile 12  barrow 0  stack [............] 0/12  has a long plank
+      Turn 2. Your move, Ruby (@).
+      Took back 2 moves.
+       Rack: short, medium
+       @ Ruby  pile 12  barrow 0  stack [............] 0/12
+       & Otto  pile 12  barrow 0  stack [............] 0/12
+      Turn 1. Your move, Ruby (@).
+      There's nothing to take back.
+      Turn 1. Your move, Ruby (@).
+      Ruby wheels 3 bricks along yard-c-f.
+      Otto winches in a long plank from b-c.
+       Rack: short, medium
+       @ Ruby  pile 9   barrow 3  stack [............] 0/12
+       & Otto  pile 12  barrow 0  stack [............] 0/12  has a long plank
+      Turn 2. Your move, Ruby (@).
+      1. Ruby wheels 3 bricks along yard-c-f.
+      2. Otto winches in a long plank from b-c.
+      Turn 2. Your move, Ruby (@).
+      Tools down. The game is left unfinished.
+      """
+  })
+}
+
+test "two people take back one move, and the span ahead is still in use" with scenarios {
+  with_program(() => {
+    expect transcript(
+      "--seed 1 --otto human",
+      "wheel yard-c-f-c 3\nwade\nlay c-f\nundo\nlift c-f\nhistory\n",
+    ) == """
+       Rack: short, medium
+       @ Ruby  pile 12  barrow 0  stack [............] 0/12
+       & Otto  pile 12  barrow 0  stack [............] 0/12
+      Turn 1. Your move, Ruby (@).
+      Ruby wheels 3 bricks along yard-c-f-c.
+       Rack: short, medium
+       @ Ruby  pile 9   barrow 3  stack [............] 0/12
+       & Otto  pile 12  barrow 0  stack [............] 0/12
+      Turn 1. Your move, Otto (&).
+      Otto wades back to the yard, at a cost of 3 turns.
+       Rack: short, medium
+       @ Ruby  pile 9   barrow 3  stack [............] 0/12
+       & Otto  pile 12  barrow 0  stack [............] 0/12
+      Turn 2. Your move, Ruby (@).
+      You have no plank to lay. Lift one first.
+      Turn 2. Your move, Ruby (@).
+      Took back 1 move.
+       Rack: short, medium
+       @ Ruby  pile 9   barrow 3  stack [............] 0/12
+       & Otto  pile 12  barrow 0  stack [............] 0/12
+      Turn 1. Your move, Otto (&).
+      Your rival is using that plank.
+      Turn 1. Your move, Otto (&).
+      1. Ruby wheels 3 bricks along yard-c-f-c.
+      Turn 1. Your move, Otto (&).
+      Tools down. The game is left unfinished.
+      """
+  })
+}
+
+test "a game is saved, and resumed with its history" with scenarios {
+  with_program(() => {
+    write_file("list.txt", "sand\nlime\n")
+    expect transcript(
+      "--seed 1",
+      "save\nSAVE  My Game.txt \nsave list.txt\nsave list.txt/game.txt\nsave My Game.txt\nwheel c f c 3\nwheel f\nundo\n",
+    ) == """
+       Rack: short, medium
+       @ Ruby  pile 12  barrow 0  stack [............] 0/12
+       & Otto  pile 12  barrow 0  stack [............] 0/12
+      Turn 1. Your move, Ruby (@).
+      Name a file, as in: save game.txt
+      Turn 1. Your move, Ruby (@).
+      Keeping this game in My Game.txt.
+      Turn 1. Your move, Ruby (@).
+      list.txt already exists. Choose another name.
+      Turn 1. Your move, Ruby (@).
+      Couldn't save to list.txt/game.txt.
+      Turn 1. Your move, Ruby (@).
+      Keeping this game in My Game.txt.
+      Turn 1. Your move, Ruby (@).
+      Ruby wheels 3 bricks along yard-c-f-c.
+      Otto winches in a long plank from b-c.
+       Rack: short, medium
+       @ Ruby  pile 9   barrow 3  stack [............] 0/12
+       & Otto  pile 12  barrow 0  stack [............] 0/12  has a long plank
+      Turn 2. Your move, Ruby (@).
+      Ruby wheels 3 bricks along c-f.
+      Otto wheels 3 bricks along yard-b-a.
+       Rack: short, medium
+       @ Ruby  pile 9   barrow 3  stack [............] 0/12
+       & Otto  pile 9   barrow 3  stack [............] 0/12  has a long plank
+      Turn 3. Your move, Ruby (@).
+      Took back 2 moves.
+       Rack: short, medium
+       @ Ruby  pile 9   barrow 3  stack [............] 0/12
+       & Otto  pile 12  barrow 0  stack [............] 0/12  has a long plank
+      Turn 2. Your move, Ruby (@).
+      Tools down. The game is left unfinished.
+      """
+
+    expect read_file("list.txt") == "sand\nlime\n"
+    expect transcript("--resume 'My Game.txt'", "history\nhint\nwheel f\nundo\nundo\nquit\n") == """
+      Resumed My Game.txt after 2 moves.
+       Rack: short, medium
+       @ Ruby  pile 9   barrow 3  stack [............] 0/12
+       & Otto  pile 12  barrow 0  stack [............] 0/12  has a long plank
+      Turn 2. Your move, Ruby (@).
+      1. Ruby wheels 3 bricks along yard-c-f-c.
+      2. Otto winches in a long plank from b-c.
+      Turn 2. Your move, Ruby (@).
+      Try: lift yard-c medium
+      Turn 2. Your move, Ruby (@).
+      Ruby wheels 3 bricks along c-f.
+      Otto wheels 3 bricks along yard-b-a.
+       Rack: short, medium
+       @ Ruby  pile 9   barrow 3  stack [............] 0/12
+       & Otto  pile 9   barrow 3  stack [............] 0/12  has a long plank
+      Turn 3. Your move, Ruby (@).
+      Took back 2 moves.
+       Rack: short, medium
+       @ Ruby  pile 9   barrow 3  stack [............] 0/12
+       & Otto  pile 12  barrow 0  stack [............] 0/12  has a long plank
+      Turn 2. Your move, Ruby (@).
+      Took back 2 moves.
+       Rack: short, medium
+       @ Ruby  pile 12  barrow 0  stack [............] 0/12
+       & Otto  pile 12  barrow 0  stack [............] 0/12
+      Turn 1. Your move, Ruby (@).
+      Tools down. The game is left unfinished.
+      """
+  })
+}
+
+test "a record edited by hand is resumed, with another player" with scenarios {
+  with_program(() => {
+    write_file(
+      "game.txt",
+      "Planks Record\r\nseed 1\r\nruby human\r\notto human\r\n\r\n  WHEEL b  4\r\nlift rack\r\nlift ab",
+    )
+    expect transcript("--resume game.txt --otto hard", "undo\nhistory\n") == """
+      Resumed game.txt after 3 moves.
+       Rack: short
+       @ Ruby  pile 8   barrow 4  stack [............] 0/12  has a medium plank
+       & Otto  pile 12  barrow 0  stack [............] 0/12  has a medium plank
+      Otto wheels 3 bricks along yard-c-f.
+       Rack: short
+       @ Ruby  pile 8   barrow 4  stack [............] 0/12  has a medium plank
+       & Otto  pile 9   barrow 3  stack [............] 0/12  has a medium plank
+      Turn 3. Your move, Ruby (@).
+      Took back 2 moves.
+       Rack: short
+       @ Ruby  pile 8   barrow 4  stack [............] 0/12
+       & Otto  pile 12  barrow 0  stack [............] 0/12  has a medium plank
+      Turn 2. Your move, Ruby (@).
+      1. Ruby wheels 4 bricks along yard-b.
+      2. Otto takes a medium plank from the rack.
+      Turn 2. Your move, Ruby (@).
+      Tools down. The game is left unfinished.
+      """
+  })
+}
+
+const won = """
+  planks record, seed 1, ruby human, otto easy, wheel yard-c-f 2, lift yard-c medium,
+  lift c-f long, lay yard-b, lay f-wall, lift b-c long, wheel f-wall 2, wheel yard-b 6,
+  lift f-wall long, lay a-b, lay d-wall, lift yard-b medium, wade, wheel b-a 6, lay a-d,
+  lift a-b long, lift rack medium, lay a-d, wheel yard-b 4, lift a-b medium, lay a-b, wheel a-d 6,
+  wheel b-yard 4, lay d-wall, lift rack short, wheel d-wall 6, wheel yard-b-a-d 3, wade,
+  wheel d-wall 3, wheel wall-d-a-b-yard 0, wheel yard-b-a-d 3, lift a-b medium, wheel d-wall 3,
+  lay yard-b, wade, lift yard-b medium, lay yard-c, lift yard-c medium, lift d-wall long,
+  lay yard-b, lay yard-a, wheel yard-a-d-wall 2, wheel yard-a-d-wall 2, wheel wall-d-a-yard 0,
+  wheel wall-d-a-yard 0, lift d-wall medium, wheel yard-a-d 2, lay yard-c, lift a-d long,
+  lift yard-b medium, lay d-wall, wheel yard-a 2, wheel d-wall 2
+  """
+
+test "a won game is resumed, reopened and won again" with scenarios {
+  with_program(() => {
+    won_record = won.split(',').map(line => "{line.trim()}\n").join("")
+    write_file("won.txt", won_record)
+    expect transcript("--resume won.txt", "wade\nhint\n\nundo\nwheel wall\nsave copy.txt\nquit\n")
+      == """
+        Resumed won.txt after 53 moves.
+         Rack: short
+         @ Ruby  pile 0   barrow 0  stack [############] 12/12
+         & Otto  pile 2   barrow 2  stack [########....] 8/12  has a medium plank
+        Ruby wins, by 12 bricks to 8!
+        Game over. Type undo, history, save or quit.
+        The game is over.
+        Game over. Type undo, history, save or quit.
+        The game is over.
+        Game over. Type undo, history, save or quit.
+        Game over. Type undo, history, save or quit.
+        Took back 1 move.
+         Rack: short
+         @ Ruby  pile 0   barrow 2  stack [##########..] 10/12
+         & Otto  pile 2   barrow 2  stack [########....] 8/12  has a medium plank
+        Turn 30. Your move, Ruby (@).
+        Ruby wheels 2 bricks along d-wall, and stacks the load!
+         Rack: short
+         @ Ruby  pile 0   barrow 0  stack [############] 12/12
+         & Otto  pile 2   barrow 2  stack [########....] 8/12  has a medium plank
+        Ruby wins, by 12 bricks to 8!
+        Game over. Type undo, history, save or quit.
+        Keeping this game in copy.txt.
+        Game over. Type undo, history, save or quit.
+        """
+    expect read_file("won.txt") == won_record and read_file("copy.txt") == won_record
+  })
+}
+
+test "a record with an unfair move is refused" with scenarios {
+  with_program(() => {
+    write_file(
+      "bad.txt",
+      "planks record\nseed 1\nruby human\notto normal\nwheel yard-c-f 3\n\nlift c-f long\nwade\n",
+    )
+    refused = run_command("--resume bad.txt")
+    expect refused.exit_code == 2 and refused.stdout == ""
+    expect refused.stderr.contains("line 7")
+  })
+}
+
+test "a record can't be given another seed" with scenarios {
+  with_program(() => {
+    write_file("game.txt", "planks record\nseed 1\nruby human\notto normal\n")
+    refused = run_command("--resume game.txt --seed 1")
+    expect refused.exit_code == 2 and refused.stdout == ""
+    expect refused.stderr.contains("seed")
+  })
+}
