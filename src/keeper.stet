@@ -70,6 +70,9 @@ fn Keeper.keep_in(edit self, name: Str, record: [u8]) {
   // A save that's refused or fails doesn't change where the game is kept.
   claim if succeeds { @name() == name } else { @name() == (old self).name() }
 
+  // Under any other name, it can only make a new file.
+  claim if (old self).name() != name { io.update never called }
+
   if edit @file is some(file) and file.name == name {
     file.write(record)
   } else {

@@ -22,6 +22,16 @@ Options is cli.Cli {
   ruby as "--ruby", otto as "--otto", resume as "--resume FILE"
 }
 
+// Files are only written whole, by the calls that never leave a part of one.
+claim never uses files except [
+  io.read,
+  io.exists,
+  io.stdin,
+  io.Reader.read_line,
+  io.save_new,
+  io.update,
+]
+
 // A random seed is kept short, so that it's easy to type again.
 const random_seeds = 100_000
 

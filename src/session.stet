@@ -2,7 +2,7 @@
 import ./computer { Level, after }
 import ./game { Game, Move }
 import ./help
-import ./history { History }
+import ./history { History, Step }
 import ./narration
 import ./notation
 import ./picture
@@ -97,7 +97,9 @@ pub fn Session.respond(edit self, line: Str) -> Text? {
     is_undone(before, self)
   } else {
     identical(self, Session { ..before, has_quit: @has_quit }) or any move: Move {
-      before.game().refusal(move) is none and @game() == after(before.game(), move)
+      before.game().refusal(move) is none
+        and @game() == after(before.game(), move)
+        and is_recorded(before, move, self)
     }
   }
 
@@ -123,6 +125,11 @@ pub fn Session.respond(edit self, line: Str) -> Text? {
       @play(move) catch refusal { narration.explain(refusal) }
     }
   }
+}
+
+// The move follows all the earlier ones, with the position that it was made from.
+spec fn is_recorded(before: Session, move: Move, now: Session) -> Bool {
+  now.history.steps == before.history.steps + [Step { before: before.history.game, move }]
 }
 
 // The latest move of a person is gone with all that followed, and the game is as it was before it.
@@ -159,7 +166,9 @@ pub fn Session.play_computer(edit self, level: Level) -> Text {
   // The computer makes one move, by the same rules as a person.
   spec before = old self
   claim any move: Move {
-    before.game().refusal(move) is none and @game() == after(before.game(), move)
+    before.game().refusal(move) is none
+      and @game() == after(before.game(), move)
+      and is_recorded(before, move, self)
   }
 
   claim not @has_quit
@@ -172,6 +181,7 @@ fn Session.choose(self, level: Level) -> Move { @history.computer(@seed).choose(
 fn Session.play(edit self, move: Move) -> Text {
   claim succeeds == ((old @history.game).refusal(move) is none)
   claim if succeeds { @game() == after(old @history.game, move) } else { identical(self, old self) }
+  claim if succeeds { is_recorded(old self, move, self) }
   claim @has_quit == old @has_quit
 
   before = @game()
