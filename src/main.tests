@@ -1,4 +1,5 @@
 // These tests run the real main on a simulated machine.
+import tasks
 import server/scenarios {
   CommandResult, becomes_true, read_file, run_command, start_command, write_file,
 }
@@ -149,5 +150,58 @@ test "two computers finish a record as they would have, from any of its moves" w
       expect resumed.ends_with(finished.lines()[6..].join("\n") + "\n")
       expect read_file("part.txt") == whole
     }
+  })
+}
+
+const two_people = "planks record\nseed 1\nruby human\notto human\n"
+
+test "a kill, a power cut or a failing disk leaves whole records, and other files alone"
+    with scenarios {
+  with_program(() => {
+    (one, two) = ("{two_people}wade\n", "{two_people}wade\nlift rack medium\n")
+    write_file("list.txt", "sand\n")
+    write_file("old.txt", two_people)
+    ended = simulate(() => {
+      run_command("--resume old.txt", input: "wade\nsave list.txt\nsave new.txt\nlift rack\nundo\n")
+    })
+
+    expect read_file("list.txt") == "sand\n"
+    expect read_file("old.txt") is some(earlier) and [two_people, one, two].has(earlier)
+    if read_file("new.txt") is some(later) { expect later == one or later == two }
+    if ended.exit_code == 0 and not ended.stdout.contains("Couldn't save") {
+      expect read_file("old.txt") == one and read_file("new.txt") == one
+    }
+  })
+}
+
+test "of two games saved under one name at once, only one gets it" with scenarios {
+  with_program(() => {
+    outputs = simulate(only: [], () => {
+      tasks.map([1, 2], seed => run_command("--seed {seed}", input: "save game.txt\n").stdout)
+    })
+
+    kept = outputs.find_where(output => output.contains("Keeping")) else panic("one is first")
+    expect outputs[1 - kept].contains("game.txt already exists. Choose another name.")
+    expect read_file("game.txt") == opening.replace("seed 1", "seed {kept + 1}")
+  })
+}
+
+test "of two games resumed from one file, the second to move says so and plays on" with scenarios {
+  with_program(() => {
+    write_file("game.txt", two_people)
+    moves = ["wade\n", "lift rack medium\n"]
+    games = moves.map(_ => start_command("--resume game.txt"))
+    expect becomes_true(1s, () => games.all(game => game.stdout().contains("Your move, Ruby")))
+
+    simulate(only: [], () => {
+      for i, game in games { game.type_text(moves[i]) }
+      expect becomes_true(1m, () => games.all(game => game.stdout().contains("Your move, Otto")))
+    })
+
+    kept =
+      games.find_where(game => not game.stdout().contains("Couldn't")) else panic("one is first")
+    expect games[1 - kept].stdout()
+      .ends_with("\nCouldn't save to game.txt.\nTurn 1. Your move, Otto (&).\n")
+    expect read_file("game.txt") == two_people + moves[kept]
   })
 }
