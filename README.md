@@ -13,6 +13,7 @@ can be carried off. You can always wade home, at a cost of three turns.
     tmp/main --seed 1 --otto hard       # a site that you can play again, and a harder rival
     tmp/main --otto human               # two people
     tmp/main --ruby hard --otto easy    # watch the computer
+    tmp/main --resume game.txt          # carry on with a saved game
 
 Either builder can be `human`, `easy`, `normal` or `hard`, and Ruby goes first. In the game, type
 `rules` for the rules, `help` for the commands, `moves` for your choices, or `hint`.
@@ -41,6 +42,33 @@ With `tmp/main --seed 1`, typing `wheel f 3` gives:
 using. That plank would reach the wall, but over that long gap it would bear only 2 of her 3 bricks.
 So she has to find a second long plank, or go round by e with `lift c-f` and `lay e-f`.
 
+## Undo, history and saving
+
+These cost no turn, and also work after a win, when the game waits for you to `quit`.
+
+- `undo` takes back the latest move of a builder whom a person now plays, and every move since. You
+  can repeat it, back to the start.
+- `history` tells every move that stands.
+- `save FILE` writes a record of the game, and updates it after every move and undo. It refuses a
+  name that another file has. If a write fails, or something else has changed the file since, you're
+  told `Couldn't save to FILE.` and play on. You can then save under another name.
+
+`--resume FILE` carries on from a record, and keeps the game in that file. `--ruby` and `--otto`
+replace its players, and `--seed` can't be used with it. A record is plain text:
+
+    planks record
+    seed 1
+    ruby human
+    otto normal
+    wheel yard-c-f 3
+    lift b-c long
+
+You can edit it, with blank lines, either case, and moves in any form that you could type. If a line
+is wrong or a move isn't fair, the whole record is refused, with the line's number and the reason.
+
+A record is written to a hidden file beside it, and then renamed. If the program is killed just
+then, the record is whole, and the next write clears the hidden file away.
+
 ## What's proved
 
 These hold for every move, whether a person or the computer makes it. The claims are mostly in
@@ -66,8 +94,16 @@ src/fairness.stet.
 - A line that you type makes at most one move, and on its own turn the computer makes exactly one.
   Both have to be fair, and the computer never chooses a move that's refused.
 - A session keeps the players that it starts with, and the computer never takes a person's turn.
-  It's only over when a stack is full or you type `quit`, though the program also stops if its input
-  ends or its input or output fails.
+  It's only over when you type `quit`, or when one of two computers wins, though the program also
+  stops if its input ends or its input or output fails.
+- Every move is added to the history, and each position there comes from the one before by a fair
+  move. A record that's accepted starts from a seed's site, so however it's edited, it can't give a
+  position that fair moves couldn't reach.
+- `undo` puts the position and the history back to exactly what they were before a person's latest
+  move. If no person has moved, it changes nothing.
+- A `save` that's refused or fails doesn't change the name that the game is kept under, and one to
+  any other name can only make a new file. Files are only written by the two calls of Stet's library
+  that write a whole file at once. What those calls do is taken as given.
 - Checking and making a move always ends, and can't crash in a game of fewer than 2^56 turns.
 
 The proofs stop at the rules. They take the table of which spots each gap joins as given, and say
@@ -82,6 +118,12 @@ nothing of what's printed.
   missed when moves are listed. These and the rules are compared with a separate model, over random
   games and over whole games to the win. `moves`, hints and the computer use only that one route,
   though another that you spell out may leave a different span in use.
+- That a record reads back as the very game that was written, which records are refused and at what
+  line, and that 10,000 moves resume within a second.
+- That the computer plays the same after an undo or a resume. Its choices and hints are worked out
+  from the seed and the history alone.
+- That the file is updated after every move and undo, and left alone if something else has changed
+  it. That a kill, a power cut or a failing disk leaves a whole record is tried in a simulation.
 - All that's printed, including that the map shows every plank and brick, and the exit codes.
 - That the computer takes a win and puts off a loss, as far as it looks, whatever it has seen before.
 - That the computer delivers, steals and finishes its games. It's played against itself, and against
