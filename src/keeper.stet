@@ -53,6 +53,13 @@ fn Keeper.name(self) -> Text? { @file?.name }
 
 // Answers the command `save NAME`.
 pub fn Keeper.save(edit self, name: Str, record: Str) -> Text {
+  // A save that's refused or fails doesn't change where the game is kept.
+  claim @name() == (old self).name()
+    or (@name() == name and result == "Keeping this game in {name}.")
+
+  // Under any other name, it can only make a new file.
+  claim if (old self).name() != name { io.update never called }
+
   if name.is_empty() { return "Name a file, as in: save game.txt" }
 
   @keep_in(name, record) catch e {
@@ -67,11 +74,7 @@ pub fn Keeper.save(edit self, name: Str, record: Str) -> Text {
 }
 
 fn Keeper.keep_in(edit self, name: Str, record: [u8]) {
-  // A save that's refused or fails doesn't change where the game is kept.
   claim if succeeds { @name() == name } else { @name() == (old self).name() }
-
-  // Under any other name, it can only make a new file.
-  claim if (old self).name() != name { io.update never called }
 
   if edit @file is some(file) and file.name == name {
     file.write(record)
