@@ -1,10 +1,14 @@
 # Notes
 
 ## Open questions
-- **What if something else changes the file that a game is kept in?** Say that a second game is
-  resumed from it, or another file is given its name. The file is meant to be updated after every
-  move, but saving must never harm another file. So it's left alone, and each update, or `save` to
-  that name, says `Couldn't save to FILE.` The alternative is to overwrite whatever has the name.
+- **What should `redo` do with a move that a correction has spoiled?** Say that its plank is gone,
+  its load is now too heavy, or a wade has changed whose turn it is. The ticket puts moves back just
+  as they were made, but rules 1 to 7 come first. So a person's move is refused, and keeps waiting.
+  If it's only the computer's move that's spoiled, the person's goes back, and the computer chooses
+  afresh. The alternative is to refuse both.
+- **Should the computer's old move go back after a correction, if it would now choose another?** It
+  does, if it's still fair, as the ticket says. Rule 9 is taken to be about the replies that the
+  computer chooses, after all the moves that stand. The alternative is to have it choose again.
 
 ## Rules that must always hold
 1. My barrow never crosses a span that can't bear its load, or a gap with no plank.
@@ -19,6 +23,9 @@
    and moves, I get the same replies and hints as if I'd played straight through.
 10. No record, however it's edited, gives a position that fair moves couldn't reach.
 11. Saving never harms another file, and stopping the program never leaves half a record.
+12. Undos that take moves back, followed at once by as many redos, give me exactly the game and
+    history that I had before them.
+13. When nothing is waiting, `redo` changes nothing.
 
 ## Other rules
 - A barrow takes up to 6 bricks, and is only loaded in the yard. It's tipped out when it stops at the
@@ -45,14 +52,23 @@
   same plank for ever, or by carrying about one that it can't lay.
 - The same seed, players and moves give the same game. Nothing is saved without `save` or `--resume`.
 - `undo` takes back the latest move of a builder whom a person now plays, and every move since.
+  Those moves wait, and `redo` puts back the latest undo's. Waiting moves aren't saved.
+- A move that a person types takes the place of what the next `redo` would have put back, even if
+  that was the other builder's. Nothing else but `undo` and `redo` changes what's waiting.
+- A move only goes back if it's fair now, and it's the turn of the builder who made it. Its route,
+  load and plank are never changed to fit, so a lay needs a plank of the same length in hand.
+- If a person's move can't go back, `redo` says why and changes nothing. If one of the computer's
+  can't, or comes after a win, it's forgotten with the rest of that undo's moves.
+- If it's the computer's turn after a `redo`, it moves as usual, and the map waits until it has.
 - After a win in which a person plays, only `undo`, `history`, `save`, `map`, `rules`, `help` and
   `quit` work. Two computers stop at the result.
 - `save` refuses any name that exists, even as a folder or a broken link, unless the game is being
   kept under it. Names are compared as they're spelled, so `./game.txt` isn't `game.txt`.
 - A refused or failed `save` doesn't change where the game is kept. After a failed update, the next
   one writes the whole record. If the file has been removed, it's made again.
-- Resuming doesn't write to the record. A change of players reaches it at the next move, undo or
-  `save`, which also puts a record that was edited by hand into the usual form.
+- A kept file that something else has changed is left alone, with `Couldn't save to FILE.`
+- Resuming doesn't write to the record. A change of players reaches it at the next move, undo, redo
+  or `save`, which also puts a record that was edited by hand into the usual form.
 - A record's four opening lines come in a fixed order, and have to be right even if the options
   replace its players. If it ends before them, the missing line is the one after its last. A
   byte order mark at its start is ignored.
