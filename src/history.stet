@@ -1,10 +1,23 @@
 // A game, and every move that led to it.
 import ./computer { Computer, after }
 import ./fairness { is_fair }
-import ./game { Game, Move }
+import ./game { Game, Move, Refusal }
 
 // A move, and the position that it was made from.
 pub data Step { before: Game, move: Move }
+
+pub type Misfit = out_of_turn | unfair(Refusal) | other_plank
+
+// Returns why the move can't be made in another position just as it was here, or none if it can.
+// A move doesn't name its builder, and a lay doesn't name its plank, so the rules can't tell.
+pub fn Step.misfit(self, game: Game) -> Misfit? {
+  side = @before.mover()
+  if game.mover() != side { return :out_of_turn }
+  if game.refusal(@move) is some(refusal) { return :unfair(refusal) }
+
+  has_same_plank = game.timber.carried_by(side) == @before.timber.carried_by(side)
+  if @move is :lay(_) and not has_same_plank { :other_plank } else { none }
+}
 
 pub type History { pub readonly steps: List<Step>, pub readonly game: Game }
   // Each position comes from the one before it, by a fair move.
@@ -48,6 +61,16 @@ pub fn History.rewind(edit self, count: Size) {
 
   @game = @game_after(count)
   @steps.truncate(count)
+}
+
+// Makes these moves again, up to the first that no longer fits. Returns how many it made.
+pub fn History.put_back(edit self, taken: [Step]) -> Size {
+  for count, step in taken {
+    if step.misfit(@game) is not none { return count }
+    @play(step.move) catch _ { panic("a move that fits is fair") }
+  }
+
+  taken.size
 }
 
 // The computer that has watched these moves. It's made afresh for each choice, so that it can't

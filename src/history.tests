@@ -1,4 +1,5 @@
 import random
+import ./fixtures { game_after, lift, lift_from_rack, road }
 import ./layout
 import ./moves
 
@@ -26,3 +27,29 @@ test "a refused move leaves no trace" {
   expect history.play(:lay(:yard_a)) fails :hands_empty
   expect history == start
 }
+
+fn history_of(played: [Move]) -> History {
+  var history = History.new(game_after(road, []))
+  for move in played { history.play(move) }
+  history
+}
+
+test "moves are put back as they were, up to the first that no longer fits" {
+  whole = history_of([:wheel([:yard, :a], 2), lift(:medium, :yard_b), :wheel([:a, :d], 2), :wade])
+  var history = history_of([])
+  expect history.put_back(whole.steps) == 4 and history == whole
+
+  history = history_of([:wheel([:yard, :a], 3)])
+  expect history.put_back(whole.steps[1..]) == 1
+  expect history == history_of([:wheel([:yard, :a], 3), lift(:medium, :yard_b)])
+}
+
+test "a move only fits if it's fair, and is made by the same builder with the same plank" {
+  laid = history_of([lift(:medium, :yard_b), lift_from_rack(:long), :lay(:yard_a)]).steps[2]
+  expect laid.misfit(opened_by(lift(:medium, :a_d))) is none
+  expect laid.misfit(opened_by(lift(:short, :e_wall))) == :other_plank
+  expect laid.misfit(opened_by(:wheel([:yard, :a], 0))) == :unfair(:hands_empty)
+  expect laid.misfit(opened_by(:wade)) == :out_of_turn
+}
+
+fn opened_by(move: Move) -> Game { game_after(road, [move, lift_from_rack(:long)]) }
