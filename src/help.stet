@@ -27,6 +27,7 @@ pub fn commands() -> Text {
       moves           list what you can do now
       hint            ask what the computer would do
       undo            take back your latest move, and every move since
+      redo            put back the moves that the latest undo took
       history         list the moves so far
       save game.txt   keep the game in that file, to go on later with --resume
       map, rules, help, quit

@@ -60,7 +60,7 @@ fn run(edit session: Session, take keeper: Keeper) {
       answer(edit session, edit keeper, line.utf8_lossy())
     }
 
-    // A move or an undo is saved before it's told, so that stopping can't lose one that was seen.
+    // A move, undo or redo is saved before it's told, so stopping can't lose one that was seen.
     has_changed = session.moves_made() != moves_before
     warning = if has_changed { keeper.update(() => record.write(session)) } else { none }
     say(reply)

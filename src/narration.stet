@@ -1,6 +1,6 @@
 // Tells the players what a move did, or why it was refused.
 import ./game { Game, Move, Refusal, wading_turns }
-import ./history { History }
+import ./history { History, Misfit, Step }
 import ./moves
 import ./notation { gap_name }
 import ./site { Gap, Spot }
@@ -17,14 +17,16 @@ pub fn describe(before: Game, move: Move, after: Game) -> Text {
   "{before.mover().title} {deed}"
 }
 
+pub fn describe_step(history: History, index: Size) -> Text {
+  step = history.steps[index]
+  describe(step.before, step.move, history.game_after(index + 1))
+}
+
 pub fn list_history(history: History) -> Text {
   if history.steps.is_empty() { return "No moves yet." }
 
   var lines = List<Text>()
-  for i, step in history.steps {
-    lines.push("{i + 1}. {describe(step.before, step.move, history.game_after(i + 1))}")
-  }
-
+  for i in 0..history.steps.size { lines.push("{i + 1}. {describe_step(history, i)}") }
   lines.join("\n")
 }
 
@@ -85,6 +87,21 @@ pub fn explain(refusal: Refusal) -> Text {
     :too_short(plank, gap) => "A {plank.name} plank can't reach across a {gap.name} gap."
     :already_doubled => "That span is already doubled."
   }
+}
+
+pub fn cannot_put_back(step: Step) -> Text {
+  "Can't put back {step.before.mover().title}'s move, {notation.write_in_full(step.move)}."
+}
+
+pub fn explain_misfit(step: Step, misfit: Misfit) -> Text {
+  reason: Text = match misfit {
+    :out_of_turn => "It's {step.before.mover().rival().title}'s turn."
+    :unfair(:not_a_journey) => "You aren't where it starts."
+    :unfair(refusal) => explain(refusal)
+    :other_plank => "You're carrying a different plank."
+  }
+
+  "{cannot_put_back(step)} {reason}"
 }
 
 // Lists the mover's choices as they would be typed, with only the heaviest load for each journey.

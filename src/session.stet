@@ -20,6 +20,8 @@ pub type Session {
   pub readonly ruby: Player,
   pub readonly otto: Player,
   pub readonly seed: Int,
+  // The moves that each undo took back, with the latest undo's last.
+  waiting: List<List<Step>> = [],
   has_quit: Bool = false,
 }
   // Neither builder changes hands during a session, and its seed stays the same.
@@ -118,11 +120,14 @@ pub fn Session.respond(edit self, line: Str) -> Text? {
     "history" => narration.list_history(@history)
     "undo" => @undo()
     _ if @is_won() => narration.explain(:game_over)
+    "redo" => @redo()
     "moves" => narration.list_moves(@game())
     "hint" => "Try: {notation.write(@choose(:hard))}"
     else => {
       move = notation.parse(@game(), command) catch mistake { return mistake.message }
-      @play(move) catch refusal { narration.explain(refusal) }
+      told = @play(move) catch refusal { return narration.explain(refusal) }
+      _ = @waiting.pop()  // The move takes the place of what `redo` would have put back.
+      told
     }
   }
 }
@@ -156,8 +161,25 @@ fn Session.undo(edit self) -> Text {
   kept = @history.steps.find_last_where(step => @player(step.before.mover()) == :human)
     else return "There's nothing to take back."
   taken_back = @history.steps.size - kept
+  @waiting.push(copy @history.steps[kept..])
   @history.rewind(kept)
   "Took back {narration.move_count(taken_back)}.\n{@map()}"
+}
+
+// An undo's first move is a person's, which keeps waiting if it doesn't fit. The rest are the
+// computer's, which can choose again.
+fn Session.redo(edit self) -> Text {
+  taken = @waiting.last() else return "There's nothing to put back."
+  if taken[0].misfit(@game()) is some(misfit) { return narration.explain_misfit(taken[0], misfit) }
+
+  first = @moves_made()
+  count = @history.put_back(taken)
+  var story = "Put back {narration.move_count(count)}."
+  for i in first..@moves_made() { story += "\n{narration.describe_step(@history, i)}" }
+  if count < taken.size and not @is_won() { story += "\n{narration.cannot_put_back(taken[count])}" }
+
+  _ = @waiting.pop()
+  @with_map(story)
 }
 
 pub fn Session.play_computer(edit self, level: Level) -> Text {
@@ -186,9 +208,11 @@ fn Session.play(edit self, move: Move) -> Text {
 
   before = @game()
   @history.play(move)
+  @with_map(narration.describe(before, move, @game()))
+}
 
-  // The map waits until a person has to move or someone wins, unless they're only watching.
-  story = narration.describe(before, move, @game())
+// The map waits until a person has to move or someone wins, unless they're only watching.
+fn Session.with_map(self, story: Str) -> Text {
   if @is_watched() or @computer_level() is none { "{story}\n{@map()}" } else { story }
 }
 

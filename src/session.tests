@@ -168,11 +168,12 @@ test "undo takes back a person's move and the computer's replies, until there ar
   second_turn = session
   _ = session.respond("wade")
   let_computer_play(edit session)
+  (earlier, later) = (copy session.history.steps[..2], copy session.history.steps[2..])
 
   expect session.respond("undo") == "Took back 4 moves.\n{second_turn.map()}"
-  expect session == second_turn
+  expect session == Session { ..second_turn, waiting: [later] }
   expect session.respond("UNDO") == "Took back 2 moves.\n{start.map()}"
-  expect session == start
+  expect session == Session { ..start, waiting: [later, earlier] }
   check_refused(edit session, "undo", "There's nothing to take back.")
 }
 
@@ -181,8 +182,9 @@ test "between two people, it takes back one move" {
   _ = session.respond("wade")
   waded = session
   _ = session.respond("lift rack")
+  lifted = copy session.history.steps[1..]
   expect session.respond("undo") == "Took back 1 move.\n{waded.map()}"
-  expect session == waded
+  expect session == Session { ..waded, waiting: [lifted] }
 }
 
 test "the computer's opening move can't be taken back" {
@@ -235,7 +237,7 @@ test "after a win, a person can look back and undo, but can't play on" {
   expect not session.is_over() and session.farewell() is none
   expect session.outcome() == "Otto wins, by 12 bricks to 0!"
   expect session.prompt() == "Game over. Type undo, history, save or quit."
-  for line in ["wade", "wheel a 1", "lift", "moves", "hint", "dance", "undo 2"] {
+  for line in ["wade", "wheel a 1", "lift", "moves", "hint", "dance", "undo 2", "redo"] {
     check_refused(edit session, line, "The game is over.")
   }
 
@@ -245,6 +247,77 @@ test "after a win, a person can look back and undo, but can't play on" {
   expect session.respond(each("help", "?")) == help.commands()
   expect session.respond("history") == narration.list_history(session.history)
 
+  ending = copy session.history.steps[last_turn.moves_made()..]
   _ = session.respond("undo")
-  expect session == last_turn and session.outcome() is none
+  expect session == Session { ..last_turn, waiting: [ending] } and session.outcome() is none
+}
+
+// The computer takes its turns after each line.
+fn after_typing(take session: Session, lines: [Str]) -> Session {
+  for line in lines {
+    _ = session.respond(line)
+    let_computer_play(edit session)
+  }
+
+  session
+}
+
+test "redo works through the undos, and tells their moves with one map" {
+  second_turn = after_typing(against(:easy), ["wheel a d a 2"])
+  third_turn = after_typing(second_turn, ["wade"])
+  told = narration.list_history(third_turn.history).lines().map(line => Text(line[3..]))
+
+  var session = after_typing(third_turn, ["undo", "undo"])
+  expect session.respond(" Redo")
+    == "Put back 2 moves.\n{told[..2].join("\n")}\n{second_turn.map()}"
+  expect session.respond("redo") == "Put back 4 moves.\n{told[2..].join("\n")}\n{third_turn.map()}"
+  expect session == third_turn
+  check_refused(edit session, "redo", "There's nothing to put back.")
+}
+
+test "a typed move replaces the next redo's moves, and no other line touches what's waiting" {
+  start = against(:human)
+  undone = after_typing(start, ["wheel a 2", "lift rack", "wade", "undo", "undo", "undo"])
+  idle = ["", "help", "rules", "map", "history", "moves", "hint", "wheel a 9", "redo 2", "undo"]
+  expect after_typing(undone, idle) == undone
+  expect after_typing(undone, ["wheel a 3", "redo", "redo"])
+    == after_typing(start, ["wheel a 3", "lift rack", "wade"])
+}
+
+// Ruby's first move is corrected, and Otto's is put back.
+fn check_spoiled(first: Str, second: Str, correction: Str, reason: Str) {
+  var session = after_typing(against(:human), [
+    first,
+    "lift rack",
+    second,
+    "undo",
+    "undo",
+    "undo",
+    correction,
+    "redo",
+  ])
+  expect session.moves_made() == 2
+  check_refused(edit session, "redo", "Can't put back Ruby's move, {second}. {reason}")
+}
+
+test "a person's move that a correction has spoiled is refused, and keeps waiting" {
+  check_spoiled("lift yb", "wheel yard-a-d 3", "lift ad", "There's no plank across a-d.")
+  check_spoiled("wheel a 2", "wheel a-d 2", "wheel b 2", "You aren't where it starts.")
+  check_spoiled("lift yb", "lay yard-a", "lift e-wall", "You're carrying a different plank.")
+  check_spoiled("lift yb", "wheel yard-a 1", "wade", "It's Otto's turn.")
+  check_spoiled(
+    "wheel a 2",
+    "wheel a-d 2",
+    "wheel a 3",
+    "Your barrow has 3 bricks, and is only loaded in the yard.",
+  )
+}
+
+test "a lift isn't put back if the plank is now in use" {
+  var session = after_typing(against(:human), ["wheel b 1", "lift ya", "undo", "undo", "wheel a 1"])
+  check_refused(
+    edit session,
+    "redo",
+    "Can't put back Otto's move, lift yard-a short. Your rival is using that plank.",
+  )
 }
