@@ -89,19 +89,16 @@ pub fn explain(refusal: Refusal) -> Text {
   }
 }
 
-pub fn cannot_put_back(step: Step) -> Text {
-  "Can't put back {step.before.mover().title}'s move, {notation.write_in_full(step.move)}."
-}
-
 pub fn explain_misfit(step: Step, misfit: Misfit) -> Text {
+  side = step.before.mover()
   reason: Text = match misfit {
-    :out_of_turn => "It's {step.before.mover().rival().title}'s turn."
+    :out_of_turn => "It's {side.rival().title}'s turn."
     :unfair(:not_a_journey) => "You aren't where it starts."
     :unfair(refusal) => explain(refusal)
     :other_plank => "You're carrying a different plank."
   }
 
-  "{cannot_put_back(step)} {reason}"
+  "Can't put back {side.title}'s move, {notation.write_in_full(step.move)}. {reason}"
 }
 
 // Lists the mover's choices as they would be typed, with only the heaviest load for each journey.

@@ -176,7 +176,9 @@ fn Session.redo(edit self) -> Text {
   count = @history.put_back(taken)
   var story = "Put back {narration.move_count(count)}."
   for i in first..@moves_made() { story += "\n{narration.describe_step(@history, i)}" }
-  if count < taken.size and not @is_won() { story += "\n{narration.cannot_put_back(taken[count])}" }
+  if count < taken.size and not @is_won() {
+    story += "\nThe rest no longer fits, and is forgotten."
+  }
 
   _ = @waiting.pop()
   @with_map(story)

@@ -3,7 +3,7 @@ import ./computer { Computer }
 import ./fixtures { game_after, random_game, road }
 import ./layout
 import ./moves
-import ./site { Spot }
+import ./site { Length, Spot }
 
 fn against(otto: Player) -> Session { Session.new(game_after(road, []), :human, otto, seed: 0) }
 
@@ -320,4 +320,101 @@ test "a lift isn't put back if the plank is now in use" {
     "redo",
     "Can't put back Otto's move, lift yard-a short. Your rival is using that plank.",
   )
+}
+
+test "if the computer's move is spoiled, the person's goes back and the computer chooses afresh" {
+  start = Session.new(Game.new(layout.from_seed(1)), :human, :easy, seed: 1)
+  var session = after_typing(start, ["wheel b 4", "wade", "undo", "undo", "wheel f 3"])
+  expect session.respond("redo") == """
+    Put back 1 move.
+    Ruby wades back to the yard, at a cost of 3 turns. The load goes on the pile.
+    The rest no longer fits, and is forgotten.
+    """
+
+  let_computer_play(edit session)
+  expect session == after_typing(start, ["wheel f 3", "wade"])
+}
+
+// Ruby makes four deliveries, while Otto wheels to and fro.
+fn four_deliveries(first_load: Int) -> History {
+  trip = ["wheel b 0", "wheel y 0", "wheel y 0", "wheel w 3"]
+  first = after_typing(against(:human), ["wheel w {first_load}"])
+  after_typing(after_typing(after_typing(first, trip), trip), trip).history
+}
+
+test "a move that now wins is put back, and the reply to it isn't" {
+  var eleven = four_deliveries(2)
+  eleven.play(:wade)
+  twelve = four_deliveries(3)
+  var session = Session { ..against(:easy), history: twelve, waiting: [copy eleven.steps[12..]] }
+  session.history.rewind(12)
+
+  told = session.respond("redo")
+  expect told
+    == "Put back 1 move.\nRuby wheels 3 bricks along yard-a-d-e-wall, and stacks the load!\n{session.map()}"
+  expect session == Session { ..against(:easy), history: twelve }
+}
+
+// What the model remembers of a move: who made it, and which plank a lay put down.
+data Deed { side: Side, move: Move, laid: Length? }
+
+fn deed_in(game: Game, move: Move) -> Deed {
+  side = game.mover()
+  Deed { side, move, laid: if move is :lay(_) { game.timber.carried_by(side) } else { none } }
+}
+
+fn deeds_of(session: Session) -> List<Deed> {
+  session.history.steps.map(step => deed_in(step.before, step.move))
+}
+
+// Replays the deeds from the start, and returns whether each can be done just as it was.
+fn can_be_done(start: Game, deeds: [Deed]) -> Bool {
+  var game = start
+  for deed in deeds {
+    if deed_in(game, deed.move) != deed { return false }
+    game.play(deed.move) catch _ { return false }
+  }
+
+  true
+}
+
+test "any mix of moves, undos and redos goes as in a plain model" (seed: Int, computer: Side?) {
+  start = Game.new(layout.from_seed(seed))
+  ruby: Player = if computer == :ruby { :easy } else { :human }
+  otto: Player = if computer == :otto { :easy } else { :human }
+  var session = Session.new(start, ruby, otto, seed), rng = random.new(seed)
+  var waiting = List<List<Deed>>(), kind = 2
+  for _ in 0..80 {
+    // Lines of one kind come in runs, so that many undos can wait at once.
+    if rng.below(2) == 0 { kind = rng.below(3) }
+
+    let_computer_play(edit session)
+    var deeds = deeds_of(session)
+    match kind {
+      0 => {
+        _ = session.respond("undo")
+        if deeds.find_last_where(deed => computer != deed.side) is some(latest) {
+          waiting.push(deeds.split_off(latest))
+        }
+      }
+      1 => {
+        _ = session.respond("redo")
+        made = deeds.size
+        for deed in waiting.last() else [] {
+          if not can_be_done(start, deeds + [deed]) { break }
+          deeds.push(deed)
+        }
+
+        if deeds.size > made { _ = waiting.pop() }
+      }
+      else => {
+        move = rng.choice(moves.legal(session.game())) else continue
+        deeds.push(deed_in(session.game(), move))
+        _ = session.respond(notation.write(move))
+        _ = waiting.pop()
+      }
+    }
+
+    expect deeds_of(session) == deeds and session.waiting.size == waiting.size
+  }
 }
