@@ -1,4 +1,4 @@
-// The owner's examples of undo, history, saving and resuming, through the real main.
+// The owner's examples of undo, redo, history, saving and resuming, through the real main.
 import server/scenarios { read_file, run_command, write_file }
 import ./main
 
@@ -225,9 +225,10 @@ const won = """
   lift yard-b medium, lay d-wall, wheel yard-a 2, wheel d-wall 2
   """
 
+const won_record: Text = won.split(',').map(line => "{line.trim()}\n").join("")
+
 test "a won game is resumed, reopened and won again" with scenarios {
   with_program(() => {
-    won_record = won.split(',').map(line => "{line.trim()}\n").join("")
     write_file("won.txt", won_record)
     expect transcript("--resume won.txt", "wade\nhint\n\nundo\nwheel wall\nsave copy.txt\nquit\n")
       == """
@@ -278,5 +279,317 @@ test "a record can't be given another seed" with scenarios {
     refused = run_command("--resume game.txt --seed 1")
     expect refused.exit_code == 2 and refused.stdout == ""
     expect refused.stderr.contains("seed")
+  })
+}
+
+test "moves are put back, with the computer's" with scenarios {
+  with_program(() => {
+    expect transcript(
+      "--seed 1",
+      "redo\nwheel f 3\nwade\nundo\nundo\n REDO \nredo\nredo\nhistory\nundo\n",
+    ) == """
+       Rack: short, medium
+       @ Ruby  pile 12  barrow 0  stack [............] 0/12
+       & Otto  pile 12  barrow 0  stack [............] 0/12
+      Turn 1. Your move, Ruby (@).
+      There's nothing to put back.
+      Turn 1. Your move, Ruby (@).
+      Ruby wheels 3 bricks along yard-c-f.
+      Otto winches in a long plank from b-c.
+       Rack: short, medium
+       @ Ruby  pile 9   barrow 3  stack [............] 0/12
+       & Otto  pile 12  barrow 0  stack [............] 0/12  has a long plank
+      Turn 2. Your move, Ruby (@).
+      Ruby wades back to the yard, at a cost of 3 turns. The load goes on the pile.
+      Otto wheels 2 bricks along yard-c-f.
+      Otto lays a plank across f-wall, which now bears 2 bricks.
+      Otto wheels 2 bricks along f-wall, and stacks the load!
+       Rack: short, medium
+       @ Ruby  pile 12  barrow 0  stack [............] 0/12
+       & Otto  pile 10  barrow 0  stack [##..........] 2/12
+      Turn 5. Your move, Ruby (@).
+      Took back 4 moves.
+       Rack: short, medium
+       @ Ruby  pile 9   barrow 3  stack [............] 0/12
+       & Otto  pile 12  barrow 0  stack [............] 0/12  has a long plank
+      Turn 2. Your move, Ruby (@).
+      Took back 2 moves.
+       Rack: short, medium
+       @ Ruby  pile 12  barrow 0  stack [............] 0/12
+       & Otto  pile 12  barrow 0  stack [............] 0/12
+      Turn 1. Your move, Ruby (@).
+      Put back 2 moves.
+      Ruby wheels 3 bricks along yard-c-f.
+      Otto winches in a long plank from b-c.
+       Rack: short, medium
+       @ Ruby  pile 9   barrow 3  stack [............] 0/12
+       & Otto  pile 12  barrow 0  stack [............] 0/12  has a long plank
+      Turn 2. Your move, Ruby (@).
+      Put back 4 moves.
+      Ruby wades back to the yard, at a cost of 3 turns. The load goes on the pile.
+      Otto wheels 2 bricks along yard-c-f.
+      Otto lays a plank across f-wall, which now bears 2 bricks.
+      Otto wheels 2 bricks along f-wall, and stacks the load!
+       Rack: short, medium
+       @ Ruby  pile 12  barrow 0  stack [............] 0/12
+       & Otto  pile 10  barrow 0  stack [##..........] 2/12
+      Turn 5. Your move, Ruby (@).
+      There's nothing to put back.
+      Turn 5. Your move, Ruby (@).
+      1. Ruby wheels 3 bricks along yard-c-f.
+      2. Otto winches in a long plank from b-c.
+      3. Ruby wades back to the yard, at a cost of 3 turns. The load goes on the pile.
+      4. Otto wheels 2 bricks along yard-c-f.
+      5. Otto lays a plank across f-wall, which now bears 2 bricks.
+      6. Otto wheels 2 bricks along f-wall, and stacks the load!
+      Turn 5. Your move, Ruby (@).
+      Took back 4 moves.
+       Rack: short, medium
+       @ Ruby  pile 9   barrow 3  stack [............] 0/12
+       & Otto  pile 12  barrow 0  stack [............] 0/12  has a long plank
+      Turn 2. Your move, Ruby (@).
+      Tools down. The game is left unfinished.
+      """
+  })
+}
+
+test "a move is corrected, and the later ones are put back" with scenarios {
+  with_program(() => {
+    expect transcript(
+      "--seed 1 --otto human",
+      "wheel f 2\nlift rack medium\nlift c-f\nundo\nundo\nundo\nwheel f 3\nredo\nredo\nredo\nhistory\n",
+    ) == """
+       Rack: short, medium
+       @ Ruby  pile 12  barrow 0  stack [............] 0/12
+       & Otto  pile 12  barrow 0  stack [............] 0/12
+      Turn 1. Your move, Ruby (@).
+      Ruby wheels 2 bricks along yard-c-f.
+       Rack: short, medium
+       @ Ruby  pile 10  barrow 2  stack [............] 0/12
+       & Otto  pile 12  barrow 0  stack [............] 0/12
+      Turn 1. Your move, Otto (&).
+      Otto takes a medium plank from the rack.
+       Rack: short
+       @ Ruby  pile 10  barrow 2  stack [............] 0/12
+       & Otto  pile 12  barrow 0  stack [............] 0/12  has a medium plank
+      Turn 2. Your move, Ruby (@).
+      Ruby lifts a long plank from c-f.
+       Rack: short
+       @ Ruby  pile 10  barrow 2  stack [............] 0/12  has a long plank
+       & Otto  pile 12  barrow 0  stack [............] 0/12  has a medium plank
+      Turn 2. Your move, Otto (&).
+      Took back 1 move.
+       Rack: short
+       @ Ruby  pile 10  barrow 2  stack [............] 0/12
+       & Otto  pile 12  barrow 0  stack [............] 0/12  has a medium plank
+      Turn 2. Your move, Ruby (@).
+      Took back 1 move.
+       Rack: short, medium
+       @ Ruby  pile 10  barrow 2  stack [............] 0/12
+       & Otto  pile 12  barrow 0  stack [............] 0/12
+      Turn 1. Your move, Otto (&).
+      Took back 1 move.
+       Rack: short, medium
+       @ Ruby  pile 12  barrow 0  stack [............] 0/12
+       & Otto  pile 12  barrow 0  stack [............] 0/12
+      Turn 1. Your move, Ruby (@).
+      Ruby wheels 3 bricks along yard-c-f.
+       Rack: short, medium
+       @ Ruby  pile 9   barrow 3  stack [............] 0/12
+       & Otto  pile 12  barrow 0  stack [............] 0/12
+      Turn 1. Your move, Otto (&).
+      Put back 1 move.
+      Otto takes a medium plank from the rack.
+       Rack: short
+       @ Ruby  pile 9   barrow 3  stack [............] 0/12
+       & Otto  pile 12  barrow 0  stack [............] 0/12  has a medium plank
+      Turn 2. Your move, Ruby (@).
+      Put back 1 move.
+      Ruby lifts a long plank from c-f.
+       Rack: short
+       @ Ruby  pile 9   barrow 3  stack [............] 0/12  has a long plank
+       & Otto  pile 12  barrow 0  stack [............] 0/12  has a medium plank
+      Turn 2. Your move, Otto (&).
+      There's nothing to put back.
+      Turn 2. Your move, Otto (&).
+      1. Ruby wheels 3 bricks along yard-c-f.
+      2. Otto takes a medium plank from the rack.
+      3. Ruby lifts a long plank from c-f.
+      Turn 2. Your move, Otto (&).
+      Tools down. The game is left unfinished.
+      """
+  })
+}
+
+test "a route is put back as it was, unless a move has taken its place" with scenarios {
+  with_program(() => {
+    expect transcript(
+      "--seed 1 --otto human",
+      "wheel yard-c-f-c 3\nundo\nlay c-f\nundo\nhistory\nredo\nundo\nwheel b 4\nredo\nundo\nredo\nredo\n",
+    ) == """
+       Rack: short, medium
+       @ Ruby  pile 12  barrow 0  stack [............] 0/12
+       & Otto  pile 12  barrow 0  stack [............] 0/12
+      Turn 1. Your move, Ruby (@).
+      Ruby wheels 3 bricks along yard-c-f-c.
+       Rack: short, medium
+       @ Ruby  pile 9   barrow 3  stack [............] 0/12
+       & Otto  pile 12  barrow 0  stack [............] 0/12
+      Turn 1. Your move, Otto (&).
+      Took back 1 move.
+       Rack: short, medium
+       @ Ruby  pile 12  barrow 0  stack [............] 0/12
+       & Otto  pile 12  barrow 0  stack [............] 0/12
+      Turn 1. Your move, Ruby (@).
+      You have no plank to lay. Lift one first.
+      Turn 1. Your move, Ruby (@).
+      There's nothing to take back.
+      Turn 1. Your move, Ruby (@).
+      No moves yet.
+      Turn 1. Your move, Ruby (@).
+      Put back 1 move.
+      Ruby wheels 3 bricks along yard-c-f-c.
+       Rack: short, medium
+       @ Ruby  pile 9   barrow 3  stack [............] 0/12
+       & Otto  pile 12  barrow 0  stack [............] 0/12
+      Turn 1. Your move, Otto (&).
+      Took back 1 move.
+       Rack: short, medium
+       @ Ruby  pile 12  barrow 0  stack [............] 0/12
+       & Otto  pile 12  barrow 0  stack [............] 0/12
+      Turn 1. Your move, Ruby (@).
+      Ruby wheels 4 bricks along yard-b.
+       Rack: short, medium
+       @ Ruby  pile 8   barrow 4  stack [............] 0/12
+       & Otto  pile 12  barrow 0  stack [............] 0/12
+      Turn 1. Your move, Otto (&).
+      There's nothing to put back.
+      Turn 1. Your move, Otto (&).
+      Took back 1 move.
+       Rack: short, medium
+       @ Ruby  pile 12  barrow 0  stack [............] 0/12
+       & Otto  pile 12  barrow 0  stack [............] 0/12
+      Turn 1. Your move, Ruby (@).
+      Put back 1 move.
+      Ruby wheels 4 bricks along yard-b.
+       Rack: short, medium
+       @ Ruby  pile 8   barrow 4  stack [............] 0/12
+       & Otto  pile 12  barrow 0  stack [............] 0/12
+      Turn 1. Your move, Otto (&).
+      There's nothing to put back.
+      Turn 1. Your move, Otto (&).
+      Tools down. The game is left unfinished.
+      """
+  })
+}
+
+test "moves that are put back are saved, and waiting ones aren't" with scenarios {
+  with_program(() => {
+    expect transcript("--seed 1", "wheel c f c 3\nwheel f\nundo\nundo\nsave game.txt\nredo\n")
+      == """
+         Rack: short, medium
+         @ Ruby  pile 12  barrow 0  stack [............] 0/12
+         & Otto  pile 12  barrow 0  stack [............] 0/12
+        Turn 1. Your move, Ruby (@).
+        Ruby wheels 3 bricks along yard-c-f-c.
+        Otto winches in a long plank from b-c.
+         Rack: short, medium
+         @ Ruby  pile 9   barrow 3  stack [............] 0/12
+         & Otto  pile 12  barrow 0  stack [............] 0/12  has a long plank
+        Turn 2. Your move, Ruby (@).
+        Ruby wheels 3 bricks along c-f.
+        Otto wheels 3 bricks along yard-b-a.
+         Rack: short, medium
+         @ Ruby  pile 9   barrow 3  stack [............] 0/12
+         & Otto  pile 9   barrow 3  stack [............] 0/12  has a long plank
+        Turn 3. Your move, Ruby (@).
+        Took back 2 moves.
+         Rack: short, medium
+         @ Ruby  pile 9   barrow 3  stack [............] 0/12
+         & Otto  pile 12  barrow 0  stack [............] 0/12  has a long plank
+        Turn 2. Your move, Ruby (@).
+        Took back 2 moves.
+         Rack: short, medium
+         @ Ruby  pile 12  barrow 0  stack [............] 0/12
+         & Otto  pile 12  barrow 0  stack [............] 0/12
+        Turn 1. Your move, Ruby (@).
+        Keeping this game in game.txt.
+        Turn 1. Your move, Ruby (@).
+        Put back 2 moves.
+        Ruby wheels 3 bricks along yard-c-f-c.
+        Otto winches in a long plank from b-c.
+         Rack: short, medium
+         @ Ruby  pile 9   barrow 3  stack [............] 0/12
+         & Otto  pile 12  barrow 0  stack [............] 0/12  has a long plank
+        Turn 2. Your move, Ruby (@).
+        Tools down. The game is left unfinished.
+        """
+
+    expect transcript("--resume game.txt", "redo\nhistory\nundo\nredo\n") == """
+      Resumed game.txt after 2 moves.
+       Rack: short, medium
+       @ Ruby  pile 9   barrow 3  stack [............] 0/12
+       & Otto  pile 12  barrow 0  stack [............] 0/12  has a long plank
+      Turn 2. Your move, Ruby (@).
+      There's nothing to put back.
+      Turn 2. Your move, Ruby (@).
+      1. Ruby wheels 3 bricks along yard-c-f-c.
+      2. Otto winches in a long plank from b-c.
+      Turn 2. Your move, Ruby (@).
+      Took back 2 moves.
+       Rack: short, medium
+       @ Ruby  pile 12  barrow 0  stack [............] 0/12
+       & Otto  pile 12  barrow 0  stack [............] 0/12
+      Turn 1. Your move, Ruby (@).
+      Put back 2 moves.
+      Ruby wheels 3 bricks along yard-c-f-c.
+      Otto winches in a long plank from b-c.
+       Rack: short, medium
+       @ Ruby  pile 9   barrow 3  stack [............] 0/12
+       & Otto  pile 12  barrow 0  stack [............] 0/12  has a long plank
+      Turn 2. Your move, Ruby (@).
+      Tools down. The game is left unfinished.
+      """
+  })
+}
+
+test "a winning move is put back" with scenarios {
+  with_program(() => {
+    write_file("won.txt", won_record)
+    expect transcript("--resume won.txt", "redo\nundo\nundo\nredo\nredo\nquit\n") == """
+      Resumed won.txt after 53 moves.
+       Rack: short
+       @ Ruby  pile 0   barrow 0  stack [############] 12/12
+       & Otto  pile 2   barrow 2  stack [########....] 8/12  has a medium plank
+      Ruby wins, by 12 bricks to 8!
+      Game over. Type undo, history, save or quit.
+      The game is over.
+      Game over. Type undo, history, save or quit.
+      Took back 1 move.
+       Rack: short
+       @ Ruby  pile 0   barrow 2  stack [##########..] 10/12
+       & Otto  pile 2   barrow 2  stack [########....] 8/12  has a medium plank
+      Turn 30. Your move, Ruby (@).
+      Took back 2 moves.
+       Rack: short
+       @ Ruby  pile 0   barrow 2  stack [##########..] 10/12  has a long plank
+       & Otto  pile 4   barrow 0  stack [########....] 8/12  has a medium plank
+      Turn 29. Your move, Ruby (@).
+      Put back 2 moves.
+      Ruby lays a plank across d-wall, which now bears 4 bricks.
+      Otto wheels 2 bricks along yard-a.
+       Rack: short
+       @ Ruby  pile 0   barrow 2  stack [##########..] 10/12
+       & Otto  pile 2   barrow 2  stack [########....] 8/12  has a medium plank
+      Turn 30. Your move, Ruby (@).
+      Put back 1 move.
+      Ruby wheels 2 bricks along d-wall, and stacks the load!
+       Rack: short
+       @ Ruby  pile 0   barrow 0  stack [############] 12/12
+       & Otto  pile 2   barrow 2  stack [########....] 8/12  has a medium plank
+      Ruby wins, by 12 bricks to 8!
+      Game over. Type undo, history, save or quit.
+      """
+    expect read_file("won.txt") == won_record
   })
 }

@@ -45,6 +45,12 @@ test "the rules say that a route may double back" with scenarios {
   })
 }
 
+test "help lists redo" with scenarios {
+  with_program(() => {
+    expect run_command("--seed 1", input: "help\n").stdout.contains("\n  redo  ")
+  })
+}
+
 test "the instructions fit in 80 columns" with scenarios {
   with_program(() => {
     for line in run_command("--seed 1", input: "help\nrules\n").stdout.lines() {
@@ -84,13 +90,14 @@ test "two computers stop at the result" with scenarios {
 
 const opening = "planks record\nseed 1\nruby human\notto normal\n"
 
-test "the file is up to date whenever a move or an undo has been told" with scenarios {
+test "the file is up to date whenever a move, an undo or a redo has been told" with scenarios {
   with_program(() => {
     game = start_command("--seed 1")
     for (line, told, moves) in [
       ("save game.txt", "Keeping this game in game.txt.", ""),
       ("wheel f 3", "Otto winches", "wheel yard-c-f 3\nlift b-c long\n"),
       ("undo", "Took back", ""),
+      ("redo", "Put back", "wheel yard-c-f 3\nlift b-c long\n"),
     ] {
       game.type_text("{line}\n")
       expect becomes_true(1s, () => game.stdout().contains(told))
