@@ -2,7 +2,7 @@
 import ./computer { Level, after }
 import ./game { Game, Move }
 import ./help
-import ./history { History, Step }
+import ./history { History, Step, fits, is_put_back, retraces }
 import ./narration
 import ./notation
 import ./picture
@@ -24,6 +24,13 @@ pub type Session {
   waiting: List<List<Step>> = [],
   has_quit: Bool = false,
 }
+  // Each undo took one move of a person, and then only the computer's. So `redo`, which puts the
+  // first back or changes nothing, never loses a person's move.
+  claim every taken in @waiting {
+    not taken.is_empty() and every i, step in taken {
+      ((if step.before.mover() == :ruby { @ruby } else { @otto }) == :human) == (i == 0)
+    }
+  }
   // Neither builder changes hands during a session, and its seed stays the same.
   claim every method {
     @ruby == old @ruby and @otto == old @otto and @seed == old @seed
@@ -93,15 +100,19 @@ pub fn Session.prompt(self) -> Text {
 pub fn Session.respond(edit self, line: Str) -> Text? {
   proved require not @is_over() and @computer_level() is none
 
-  // Apart from undo, a line either makes one fair move, or leaves the game and its moves alone.
+  // Apart from undo and redo, a line either makes one fair move in place of what would have been
+  // put back next, or leaves alone the game, its moves and those that are waiting.
   spec before = old self
   claim if line.trim().lower_ascii() == "undo" {
     is_undone(before, self)
+  } else if line.trim().lower_ascii() == "redo" {
+    is_redone(before, self)
   } else {
     identical(self, Session { ..before, has_quit: @has_quit }) or any move: Move {
       before.game().refusal(move) is none
         and @game() == after(before.game(), move)
         and is_recorded(before, move, self)
+        and @waiting == before.waiting[..max(before.waiting.size - 1, 0)]
     }
   }
 
@@ -137,7 +148,7 @@ spec fn is_recorded(before: Session, move: Move, now: Session) -> Bool {
   now.history.steps == before.history.steps + [Step { before: before.history.game, move }]
 }
 
-// The latest move of a person is gone with all that followed, and the game is as it was before it.
+// The latest move of a person waits with all that followed, and the game is as it was before it.
 // If no person has moved, nothing has changed.
 spec fn is_undone(before: Session, now: Session) -> Bool {
   steps = before.history.steps
@@ -147,6 +158,9 @@ spec fn is_undone(before: Session, now: Session) -> Bool {
   kept < steps.size
     and now.history.steps == steps[..kept]
     and now.history.game == steps[kept].before
+    and now.waiting.size == before.waiting.size + 1
+    and now.waiting[..before.waiting.size] == before.waiting
+    and now.waiting[before.waiting.size] == steps[kept..]
     and every i in kept..steps.size {
       (before.player(steps[i].before.mover()) == :human) == (i == kept)
     }
@@ -166,9 +180,21 @@ fn Session.undo(edit self) -> Text {
   "Took back {narration.move_count(taken_back)}.\n{@map()}"
 }
 
+// The latest undo's moves are put back as far as they fit, and no longer wait. If there are none,
+// or the first doesn't fit, nothing has changed.
+spec fn is_redone(before: Session, now: Session) -> Bool {
+  taken = before.waiting.last() else return now == before
+  if not fits(taken[0], before.history.game) { return now == before }
+
+  is_put_back(before.history, taken, now.history)
+    and now.waiting == before.waiting[..before.waiting.size - 1]
+}
+
 // An undo's first move is a person's, which keeps waiting if it doesn't fit. The rest are the
 // computer's, which can choose again.
 fn Session.redo(edit self) -> Text {
+  claim is_redone(old self, self)
+
   taken = @waiting.last() else return "There's nothing to put back."
   if taken[0].misfit(@game()) is some(misfit) { return narration.explain_misfit(taken[0], misfit) }
 
@@ -184,6 +210,42 @@ fn Session.redo(edit self) -> Text {
   @with_map(story)
 }
 
+// Undos that take moves back, followed at once by as many redos, leave the game, its history and
+// what's waiting as they were. The lists have each session on the way there, and on the way back.
+pub proof fn redos_reverse_undos(undoing: [Session], redoing: [Session]) {
+  spec count = undoing.size - 1
+
+  require count >= 0 and redoing.size == undoing.size and redoing[0] == undoing[count]
+  require every i in 0..count {
+    is_undone(undoing[i], undoing[i + 1]) and undoing[i + 1].history != undoing[i].history
+  }
+
+  require every i in 0..count { is_redone(redoing[i], redoing[i + 1]) }
+
+  claim redoing[count].history == undoing[0].history
+    and redoing[count].waiting == undoing[0].waiting
+
+  if count > 0 {
+    redos_reverse_undos(undoing[1..], redoing[..count])
+    redo_reverses_undo(undoing[0], undoing[1], redoing[count - 1], redoing[count])
+  }
+}
+
+proof fn redo_reverses_undo(start: Session, undone: Session, ready: Session, redone: Session) {
+  require is_undone(start, undone) and undone.history != start.history
+  require ready.history == undone.history and ready.waiting == undone.waiting
+  require is_redone(ready, redone)
+
+  claim redone.history == start.history and redone.waiting == start.waiting
+
+  retraces(
+    start.history,
+    ready.history,
+    redone.history,
+    start.history.steps.size - ready.history.steps.size,
+  )
+}
+
 pub fn Session.play_computer(edit self, level: Level) -> Text {
   proved require not @is_over() and @computer_level() == level
 
@@ -195,7 +257,7 @@ pub fn Session.play_computer(edit self, level: Level) -> Text {
       and is_recorded(before, move, self)
   }
 
-  claim not @has_quit
+  claim not @has_quit and @waiting == before.waiting
 
   @play(@choose(level)) catch _ { panic("the computer only chooses legal moves") }
 }
@@ -206,7 +268,7 @@ fn Session.play(edit self, move: Move) -> Text {
   claim succeeds == ((old @history.game).refusal(move) is none)
   claim if succeeds { @game() == after(old @history.game, move) } else { identical(self, old self) }
   claim if succeeds { is_recorded(old self, move, self) }
-  claim @has_quit == old @has_quit
+  claim @has_quit == old @has_quit and @waiting == old @waiting
 
   before = @game()
   @history.play(move)
