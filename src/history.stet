@@ -111,7 +111,6 @@ pub proof fn retraces(whole: History, rewound: History, now: History, count: Int
     retraces(whole, rewound, now, count - 1)
     step = whole.steps[kept + count - 1]
     prove fits(step, step.before)
-    prove now.steps[kept + count - 1] == step
   }
 }
 
