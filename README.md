@@ -42,16 +42,26 @@ With `tmp/main --seed 1`, typing `wheel f 3` gives:
 using. That plank would reach the wall, but over that long gap it would bear only 2 of her 3 bricks.
 So she has to find a second long plank, or go round by e with `lift c-f` and `lay e-f`.
 
-## Undo, history and saving
+## Undo, redo, history and saving
 
-These cost no turn, and also work after a win, when the game waits for you to `quit`.
+These cost no turn. All but `redo` also work after a win, when the game waits for you to `quit`.
 
 - `undo` takes back the latest move of a builder whom a person now plays, and every move since. You
   can repeat it, back to the start.
+- `redo` puts back the moves that the latest `undo` took, the computer's included, just as they were
+  made. Repeat it to work through the earlier undos. Moves that are waiting for it aren't saved.
 - `history` tells every move that stands.
-- `save FILE` writes a record of the game, and updates it after every move and undo. It refuses a
-  name that another file has. If a write fails, or something else has changed the file since, you're
-  told `Couldn't save to FILE.` and play on. You can then save under another name.
+- `save FILE` writes a record of the game, and updates it after every move, undo and redo. It
+  refuses a name that another file has. If a write fails, or something else has changed the file
+  since, you're told `Couldn't save to FILE.` and play on. You can then save under another name.
+
+A move that you type takes the place of what the next `redo` would have put back, and the rest keep
+waiting. So after three undos you can type a corrected move, and `redo` twice for your later ones.
+
+A correction can spoil a later move, so that it's no longer fair, it's the other builder's turn, or
+it would lay a plank of another length. If that move is a person's, `redo` says why and changes
+nothing, and you can type another in its place. If it's the computer's, yours goes back, and the
+computer chooses afresh from there.
 
 `--resume FILE` carries on from a record, and keeps the game in that file. `--ruby` and `--otto`
 replace its players, and `--seed` can't be used with it. A record is plain text:
@@ -91,8 +101,8 @@ src/fairness.stet.
   in a row.
 - A plank only lies across a gap that it can reach, with at most one other.
 - A stack only grows by a load wheeled to the wall. A full one wins, and nobody moves after that.
-- A line that you type makes at most one move, and on its own turn the computer makes exactly one.
-  Both have to be fair, and the computer never chooses a move that's refused.
+- Apart from `redo`, a line that you type makes at most one move, and on its own turn the computer
+  makes exactly one. Both have to be fair, and the computer never chooses a move that's refused.
 - A session keeps the players that it starts with, and the computer never takes a person's turn.
   It's only over when you type `quit`, or when one of two computers wins, though the program also
   stops if its input ends or its input or output fails.
@@ -101,6 +111,12 @@ src/fairness.stet.
   position that fair moves couldn't reach.
 - `undo` puts the position and the history back to exactly what they were before a person's latest
   move. If no person has moved, it changes nothing.
+- Undos that take moves back, followed at once by as many redos, give exactly the game and history
+  that you had before them. When nothing is waiting, or after a win, `redo` changes nothing.
+- `redo` puts back the latest undo's moves in order, for as long as each is fair and is made by the
+  same builder, with the same route, load and length of plank. It never forgets a person's move.
+- A move that you type forgets just what the next `redo` would have put back. Refused moves, the
+  computer's moves and commands other than `undo` and `redo` leave what's waiting alone.
 - A `save` that's refused or fails doesn't change the name that the game is kept under, and one to
   any other name can only make a new file. Files are only written by the two calls of Stet's library
   that write a whole file at once. What those calls do is taken as given.
@@ -119,11 +135,12 @@ nothing of what's printed.
   games and over whole games to the win. `moves`, hints and the computer use only that one route,
   though another that you spell out may leave a different span in use.
 - That a record reads back as the very game that was written, which records are refused and at what
-  line, and that 10,000 moves resume within a second.
+  line, that 10,000 moves resume within a second, and that a resumed game has no moves waiting.
 - That the computer plays the same after an undo or a resume. Its choices and hints are worked out
   from the seed and the history alone.
-- That the file is updated after every move and undo, and left alone if something else has changed
-  it. That a kill, a power cut or a failing disk leaves a whole record is tried in a simulation.
+- That the file is updated after every move, undo and redo, and left alone if something else has
+  changed it. That a kill, a power cut or a failing disk leaves a whole record is tried in a
+  simulation.
 - All that's printed, including that the map shows every plank and brick, and the exit codes.
 - That the computer takes a win and puts off a loss, as far as it looks, whatever it has seen before.
 - That the computer delivers, steals and finishes its games. It's played against itself, and against
