@@ -81,9 +81,9 @@ then, the record is whole, and the next write clears the hidden file away.
 
 ## What's proved
 
-These hold for every move, whether a person or the computer makes it. The claims are mostly in
-src/game.stet and src/timber.stet. What makes a move fair is said again, apart from the code, in
-src/fairness.stet.
+The rules hold for every move, whether a person or the computer makes it. A move is *fair* if they
+allow it. That's spelled out in src/fairness.stet, apart from the code that checks a move, and the
+claims are mostly in src/game.stet and src/timber.stet.
 
 - Every fair move is accepted, and no other. A move that's refused changes nothing.
 - A barrow only crosses gaps that have a plank, and whose planks bear its load. It never enters the
@@ -101,29 +101,39 @@ src/fairness.stet.
   in a row.
 - A plank only lies across a gap that it can reach, with at most one other.
 - A stack only grows by a load wheeled to the wall. A full one wins, and nobody moves after that.
-- Apart from `redo`, a line that you type makes at most one move, and on its own turn the computer
-  makes exactly one. Both have to be fair, and the computer never chooses a move that's refused.
-- A session keeps the players that it starts with, and the computer never takes a person's turn.
-  It's only over when you type `quit`, or when one of two computers wins, though the program also
-  stops if its input ends or its input or output fails.
-- Every move is added to the history, and each position there comes from the one before by a fair
-  move. A record that's accepted starts from a seed's site, so however it's edited, it can't give a
-  position that fair moves couldn't reach.
-- `undo` puts the position and the history back to exactly what they were before a person's latest
-  move. If no person has moved, it changes nothing.
-- Undos that take moves back, followed at once by as many redos, give exactly the game and history
-  that you had before them. When nothing is waiting, or after a win, `redo` changes nothing.
-- `redo` puts back the latest undo's moves in order, for as long as each is fair and is made by the
-  same builder, with the same route, load and length of plank. It never forgets a person's move.
-- A move that you type forgets just what the next `redo` would have put back. Refused moves, the
-  computer's moves and commands other than `undo` and `redo` leave what's waiting alone.
-- A `save` that's refused or fails doesn't change the name that the game is kept under, and one to
-  any other name can only make a new file. Files are only written by the two calls of Stet's library
-  that write a whole file at once. What those calls do is taken as given.
 - Checking and making a move always ends, and can't crash in a game of fewer than 2^56 turns.
 
-The proofs stop at the rules. They take the table of which spots each gap joins as given, and say
-nothing of what's printed.
+Turns, undo and redo (src/session.stet, src/history.stet and src/record.stet):
+
+- Apart from `redo`, a line that you type makes at most one move, and on its own turn the computer
+  makes exactly one. Both have to be fair, and the computer never chooses a move that's refused.
+- The players stay the same while the program runs, and the computer never takes a person's turn.
+- Play only stops when you type `quit`, or when one of two computers wins. The program also stops if
+  its input ends, or its input or output fails.
+- Every move is added to the history, and each position there comes from the one before by a fair
+  move. However a record is edited, it can't give a position that fair moves couldn't reach from its
+  seed's site.
+- `undo` puts the position and the history back to exactly what they were before the latest move of
+  a builder whom a person now plays. If there's no such move, it changes nothing.
+- Undos that take moves back, followed at once by as many redos, give exactly the game and history
+  that you had before them. When nothing is waiting, or after a win, `redo` changes nothing.
+- `redo` puts back the latest undo's moves in order, with the same builders, routes, loads and
+  lengths of plank. It stops at the first that can't be made that way. If that's a person's move,
+  nothing changes. If it's the computer's, the rest of that undo's moves are forgotten.
+- A move that you type forgets the latest undo's waiting moves, and no others. It does so even if
+  they're the other builder's, or `redo` has refused them. Refused moves, the computer's moves and
+  commands other than `undo` and `redo` leave what's waiting alone.
+
+Saving (src/keeper.stet and src/main.stet):
+
+- A `save` that's refused or fails doesn't change the name that the game is kept under.
+- A `save` to any other name can only make a new file. That later updates harm no other file, and
+  nobody else's changes, is only tested.
+- Files are only written by the two calls of Stet's library that write a whole file at once. What
+  those calls do is taken as given.
+
+The proofs take the table of which spots each gap joins as given. They say nothing of what's printed
+or what's written in a record, or of how the main loop passes your lines to the game.
 
 ## What's only tested
 
@@ -139,10 +149,13 @@ nothing of what's printed.
 - That the computer plays the same after an undo or a resume. Its choices and hints are worked out
   from the seed and the history alone.
 - That the file is updated after every move, undo and redo, and left alone if something else has
-  changed it. That a kill, a power cut or a failing disk leaves a whole record is tried in a
-  simulation.
+  changed it. That has a known bug: a file that's been put back to its previous version is
+  overwritten (see REVIEWS.md).
+- That a kill, a power cut or a failing disk leaves a whole record. This is tried in a simulation.
 - All that's printed, including that the map shows every plank and brick, and the exit codes.
 - That the computer takes a win and puts off a loss, as far as it looks, whatever it has seen before.
+  This is about the moves that it chooses. After a correction, one that `redo` puts back may miss a
+  win.
 - That the computer delivers, steals and finishes its games. It's played against itself, and against
   five rivals who only steal, hoard or block (src/rivals.tests). The easy level is tried on
   generated sites, normal on ten and hard on one. A cleverer rival might still hold it off for ever.
