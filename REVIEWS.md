@@ -52,3 +52,51 @@ These are as NOTES.md describes them, but could hurt a player.
 - Odd and long file names, links, a linked folder, pipes as the record, and the program piped into
   itself. Two games racing on one file, and 150 kills while saving, always left a whole record.
 - Not tried: a file or folder that the player may not write, since the review ran as root.
+
+## 2027-01-09, at 83d0fc8 (a second look at the same code)
+
+No new bug was found. The code hasn't changed, so the bug above is still open.
+
+### For the owner to decide
+
+1. **Doubling back beats `hard`, which never sees it coming.** NOTES.md and README.md say that the
+   computer only takes shortest routes, but that costs it whole games. If you wheel to the wall and
+   back one step, a rival at the wall can have no way out and no plank to lift. They have to wade,
+   which gives you three moves in a row.
+
+       printf 'planks record\nseed 7\nruby hard\notto hard\n' > whole
+       tmp/main --resume whole > /dev/null; head -26 whole > game
+       printf 'hint\nwheel yard-b-e-wall-e 3\nwheel wall\nwheel yard\nwheel wall 3\n' |
+         tmp/main --resume game --otto human
+
+   Ruby, at `hard`, walks into this and loses by 12 to 6, within the six moves that she looks ahead.
+   `wheel c 4` would have avoided it. Otto's hint is `wheel e 3`, which misses the win, and `moves`
+   doesn't show the route. Of 300 games between two `hard` players, 162 had a forced win within six
+   moves that was missed or put off, and 150 had a move into a loss that could have been put off. So
+   "wins as soon as it can and loses as late as it can" only holds if both keep to the listed routes.
+2. **A game that's suspended while it writes freezes another on the same file.** Resume a record of
+   two `easy` players, and suspend it (`kill -STOP`). Resume the file again with two people, and type
+   `wade`. In 5 of 12 tries, it hung with the move untold, and not with `Couldn't save to FILE.` It
+   did say that it was waiting for a lock, and when the first game was killed, it played on.
+3. **A first `save` that fails at the very end uses up its name.** If the disk fails as the folder is
+   synced (`strace -e inject=fsync:error=EIO:when=2`), `save g` says `Couldn't save to g.`, but g is
+   there. Trying again gets `g already exists. Choose another name.`, and g is never updated.
+
+### What else was tried, and held
+
+- The computer's endgames, against a separate solver: 103,102 moves of `normal` and 14,828 of `hard`.
+  Over the listed routes, each one won as soon and lost as late as it could.
+- Two `easy` players on all 100,000 sites that a new game can draw, and 18,000 games with `normal` on
+  one side or both. All finished, in at most 544 moves.
+- 40,000 random moves, with routes that double back, against a separate model that read the printed
+  map. The map and `moves` matched at each. The hints that were tried were fair, and took about half a
+  second at most.
+- 320,000 garbled moves, with huge numbers, stray hyphens, control characters and accents. None
+  crashed it or gave an unfair position. The largest and smallest seeds save and resume.
+- Permissions, which the last review couldn't try, by dropping root's capabilities. A read-only or
+  unreadable file, or a read-only folder, gives the warning. Saving catches up once it's allowed.
+- A kept file replaced by a pipe or a folder, its folder moved or removed, and a limit on file size.
+  A private file stays private, and a hard link keeps the old record.
+- 434 runs with one system call of a save failed or killed. Each left a whole record or none, and the
+  next save worked and cleared the hidden file away.
+- On a real terminal: arrow keys, Ctrl-D, and Ctrl-C while the computer thinks, and then resuming.
