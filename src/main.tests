@@ -1,7 +1,7 @@
 // These tests run the real main on a simulated machine.
 import tasks
 import server/scenarios {
-  CommandResult, becomes_true, read_file, run_command, start_command, write_file,
+  CommandResult, HostProcess, becomes_true, read_file, run_command, start_command, write_file,
 }
 
 fn with_program(scene: fn()) { scenarios.run(main, autostart: false, scene) }
@@ -106,6 +106,44 @@ test "the file is up to date whenever a move, an undo or a redo has been told" w
 
     game.close_input()
     expect game.wait_for_exit(1s) == 0
+  })
+}
+
+// Types a line, and returns what's printed up to the next prompt.
+fn ask(game: HostProcess, line: Str) -> Text {
+  expect becomes_true(1s, () => game.stdout().contains("Your move"))
+  told = game.stdout().size
+  game.type_text("{line}\n")
+  expect becomes_true(2s, () => game.stdout()[told..].contains("Your move"))
+  Text(game.stdout()[told..])
+}
+
+test "a kept file that's restored from a copy is left alone" with scenarios {
+  with_program(() => {
+    game = start_command("--seed 1")
+    for line in ["wheel f 3", "save game.txt"] { _ = ask(game, line) }
+    rescued = read_file("game.txt") else panic("it was just saved")
+    _ = ask(game, "undo")
+    write_file("game.txt", rescued)
+
+    expect ask(game, "wade").contains("\nCouldn't save to game.txt.\n")
+    expect read_file("game.txt") == rescued
+  })
+}
+
+test "so is one whose last line is deleted, or that a second game has undone" with scenarios {
+  with_program(() => {
+    game = start_command("--seed 1 --otto human")
+    for line in ["save game.txt", "wheel f 3", "wheel a 3"] { _ = ask(game, line) }
+    shorter = "{two_people}wheel yard-c-f 3\n"
+    if each(true, false) {
+      write_file("game.txt", shorter)
+    } else {
+      expect run_command("--resume game.txt", input: "undo\n").exit_code == 0
+    }
+
+    expect ask(game, "wheel y").contains("\nCouldn't save to game.txt.\n")
+    expect read_file("game.txt") == shorter
   })
 }
 
