@@ -85,3 +85,45 @@ test "another file that takes the name is left alone, and the record is made aga
   io.remove("game")
   expect keeper.update(() => "three") is none and io.read_text("game") == "three"
 }
+
+// There are few versions, so that the file is often changed to one that the game has written too.
+type Version = one | two | three
+type Event = update(Version) | save(Version) | fail_at(step: u8, Version) | change(Version) | remove
+
+fn contents() -> Text? {
+  if io.exists("game") { io.read_text("game") } else { none }
+}
+
+test "the file is only replaced if it's just as the game left it, whatever has failed" (
+  events: List<Event>,
+) {
+  var keeper = kept_in("game", "one"), as_left = "one"
+  for event in events {
+    before = contents()
+    (version, is_saved) = match event {
+      :update(version) => (version, keeper.update(() => version.name) is none)
+      :save(version) => (version, keeper.save("game", version.name) != "Couldn't save to game.")
+      :fail_at(step, version) => {
+        Fs.failing_changes = [step % 8]
+        (version, keeper.update(() => version.name) is none)
+      }
+      :change(version) => {
+        io.save("game", version.name)
+        continue
+      }
+      :remove => {
+        io.remove("game")
+        continue
+      }
+    }
+
+    Fs.failing_changes = []
+    if before is not none and before != as_left {
+      expect not is_saved and contents() == before
+    } else {
+      expect is_saved or event is :fail_at(_, _)
+      expect contents() == version.name or (not is_saved and contents() == before)
+      as_left = contents() else as_left
+    }
+  }
+}
