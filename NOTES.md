@@ -26,6 +26,7 @@
 12. Undos that take moves back, followed at once by as many redos, give me exactly the game and
     history that I had before them.
 13. When nothing is waiting, `redo` changes nothing.
+14. A kept file that something else has changed is left alone.
 
 ## Other rules
 - A barrow takes up to 6 bricks, and is only loaded in the yard. It's tipped out when it stops at the
@@ -66,7 +67,10 @@
   kept under it. Names are compared as they're spelled, so `./game.txt` isn't `game.txt`.
 - A refused or failed `save` doesn't change where the game is kept. After a failed update, the next
   one writes the whole record. If the file has been removed, it's made again.
-- A kept file that something else has changed is left alone, with `Couldn't save to FILE.`
+- A first `save` that fails but leaves its file behind has used up that name.
+- A kept file counts as changed unless it holds just what the game last left there, so an earlier
+  version of the same game does too. If a write fails and the file then can't be read, both the old
+  record and the new count as the game's own, until it next can be.
 - Resuming doesn't write to the record. A change of players reaches it at the next move, undo, redo
   or `save`, which also puts a record that was edited by hand into the usual form.
 - A record's four opening lines come in a fixed order, and have to be right even if the options

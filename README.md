@@ -149,8 +149,7 @@ or what's written in a record, or of how the main loop passes your lines to the 
 - That the computer plays the same after an undo or a resume. Its choices and hints are worked out
   from the seed and the history alone.
 - That the file is updated after every move, undo and redo, and left alone if something else has
-  changed it. That has a known bug: a file that's been put back to its previous version is
-  overwritten (see REVIEWS.md).
+  changed it, even to an earlier version. This is tried on any mix of changes and failed writes.
 - That a kill, a power cut or a failing disk leaves a whole record. This is tried in a simulation.
 - All that's printed, including that the map shows every plank and brick, and the exit codes.
 - That the computer takes a win and puts off a loss, as far as it looks, whatever it has seen before.

@@ -5,8 +5,8 @@ import system
 type KeptFile {
   name: Text,
   path: Path,
-  // What the file may hold if nothing else has changed it. A write that fails may still have
-  // landed, so this has what was there before the latest one, too.
+  // What the file may hold if nothing else has changed it. There's only more than one version if a
+  // write failed, and the file couldn't be read to see whether it landed.
   own_versions: List<List<u8>>,
 }
 
@@ -29,15 +29,32 @@ fn KeptFile.write(edit self, record: [u8]) {
   claim @name == old @name
 
   path = @path
+  var has_begun = false
   io.update(path, found => {
     if found is some(bytes) {
       if not @own_versions.has(copy bytes) { fail ChangedByAnother {} }
       @own_versions = [copy bytes]
     }
 
-    @own_versions.push(copy record)
+    has_begun = true
     copy record
-  })
+  }) catch e {
+    if has_begun { @check_landing(record) }
+    fail e
+  }
+
+  @own_versions = [copy record]
+}
+
+// A write that fails may still have landed. This looks at once, since later it couldn't tell that
+// from a change that something else has made.
+fn KeptFile.check_landing(edit self, record: [u8]) {
+  found = io.read(@path) catch e {
+    if e.reason != :missing { @own_versions.push(copy record) }
+    return
+  }
+
+  if found == record { @own_versions = [found] }
 }
 
 pub type Keeper { file: KeptFile? = none }

@@ -68,6 +68,15 @@ test "so it does whichever step of a write fails, even one after the file is rep
   expect keeper.update(() => "five") is none and io.read_text("game") == "five"
 }
 
+test "and even if the file can't then be read, to see whether it was replaced" {
+  var keeper = kept_in("game", "one")
+  Fs.failing_calls = [each(0..60), 0, 0, 0, 0, 0, 0, 0, 0]
+  _ = keeper.update(() => "two")
+
+  Fs.failing_calls = []
+  expect keeper.update(() => "three") is none and io.read_text("game") == "three"
+}
+
 test "another file that takes the name is left alone, and the record is made again once it's gone" {
   var keeper = kept_in("game", "one")
   io.save("list", "sand")
