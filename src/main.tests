@@ -1,4 +1,5 @@
 // These tests run the real main on a simulated machine.
+import sim
 import tasks
 import server/scenarios {
   CommandResult, HostProcess, becomes_true, read_file, run_command, start_command, write_file,
@@ -248,5 +249,49 @@ test "of two games resumed from one file, the second to move says so and plays o
     expect games[1 - kept].stdout()
       .ends_with("\nCouldn't save to game.txt.\nTurn 1. Your move, Otto (&).\n")
     expect read_file("game.txt") == two_people + moves[kept]
+  })
+}
+
+// Suspends a command before one of its file operations, while `meanwhile` runs. Returns false if it
+// had ended by then.
+fn suspending(arguments: Str, input: Str, operation: Int, meanwhile: concurrent fn()) -> Bool {
+  (_, paused) = sim.pause_at_file_operation(
+    operation,
+    1m,
+    () => run_command(arguments, input),
+    _ => {
+      meanwhile()
+      true
+    },
+  )
+
+  paused is not none
+}
+
+test "a game that's suspended as it writes doesn't hold up another on that file" with scenarios {
+  with_program(() => {
+    write_file("game.txt", two_people)
+    operation = each(1..=50)
+    was_suspended = suspending("--resume game.txt", "lift rack\n", operation, () => {
+      before = read_file("game.txt") else panic("it's never removed")
+      told = ask(start_command("--resume game.txt"), "wade")
+      expect told.contains(" wades back to the yard")
+      expect read_file("game.txt")
+        == if told.contains("\nCouldn't save to game.txt.\n") { before } else { before + "wade\n" }
+    })
+
+    if operation == 50 { expect not was_suspended }  // So no operation was left out.
+  })
+}
+
+test "nor does one that's suspended in its first save" with scenarios {
+  with_program(() => {
+    operation = each(1..=50)
+    was_suspended = suspending("--seed 2", "save game.txt\n", operation, () => {
+      told = ask(start_command("--seed 1"), "save game.txt")
+      expect told.starts_with("Keeping") == (read_file("game.txt") == opening)
+    })
+
+    if operation == 50 { expect not was_suspended }
   })
 }
