@@ -32,6 +32,10 @@ claim never uses files except [
   io.update,
 ]
 
+// No write waits more than a second for another game, which may have been suspended.
+claim before io.save_new(wait: wait) { wait <= 1s }
+claim before io.update(wait: wait) { wait <= 1s }
+
 // A random seed is kept short, so that it's easy to type again.
 const random_seeds = 100_000
 
