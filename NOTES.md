@@ -71,6 +71,8 @@
 - A kept file counts as changed unless it holds just what the game last left there, so an earlier
   version of the same game does too. If a write fails and the file then can't be read, both the old
   record and the new count as the game's own, until it next can be.
+- A write waits up to a second for another game that's writing the same file, and then fails. The
+  next updates don't wait at all, until one finds the file free.
 - Resuming doesn't write to the record. A change of players reaches it at the next move, undo, redo
   or `save`, which also puts a record that was edited by hand into the usual form.
 - A record's four opening lines come in a fixed order, and have to be right even if the options

@@ -52,8 +52,9 @@ These cost no turn. All but `redo` also work after a win, when the game waits fo
   made. Repeat it to work through the earlier undos. Moves that are waiting for it aren't saved.
 - `history` tells every move that stands.
 - `save FILE` writes a record of the game, and updates it after every move, undo and redo. It
-  refuses a name that another file has. If a write fails, or something else has changed the file
-  since, you're told `Couldn't save to FILE.` and play on. You can then save under another name.
+  refuses a name that another file has. If a write fails, another game holds the file for over a
+  second, or something else has changed it, you're told `Couldn't save to FILE.` and play on. Later
+  updates catch up if the file is unchanged, or you can save under another name.
 
 A move that you type takes the place of what the next `redo` would have put back, and the rest keep
 waiting. So after three undos you can type a corrected move, and `redo` twice for your later ones.
@@ -129,8 +130,9 @@ Saving (src/keeper.stet and src/main.stet):
 - A `save` that's refused or fails doesn't change the name that the game is kept under.
 - A `save` to any other name can only make a new file. That later updates harm no other file, and
   nobody else's changes, is only tested.
-- Files are only written by the two calls of Stet's library that write a whole file at once. What
-  those calls do is taken as given.
+- Files are only written by the two calls of Stet's library that write a whole file at once, and
+  neither is ever told to wait more than a second for another game. What those calls do is taken as
+  given.
 
 The proofs take the table of which spots each gap joins as given. They say nothing of what's printed
 or what's written in a record, or of how the main loop passes your lines to the game.
@@ -150,7 +152,8 @@ or what's written in a record, or of how the main loop passes your lines to the 
   from the seed and the history alone.
 - That the file is updated after every move, undo and redo, and left alone if something else has
   changed it, even to an earlier version. This is tried on any mix of changes and failed writes.
-- That a kill, a power cut or a failing disk leaves a whole record. This is tried in a simulation.
+- That a kill, a power cut or a failing disk leaves a whole record, and that a suspended game
+  doesn't freeze another. These are tried in a simulation.
 - All that's printed, including that the map shows every plank and brick, and the exit codes.
 - That the computer takes a win and puts off a loss, as far as it looks, whatever it has seen before.
   This is about the moves that it chooses. After a correction, one that `redo` puts back may miss a

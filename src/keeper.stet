@@ -2,12 +2,17 @@
 import io
 import system
 
+// How long a write waits for another game that's writing the file, and may have been suspended.
+const patience = 1s
+
 type KeptFile {
   name: Text,
   path: Path,
   // What the file may hold if nothing else has changed it. There's only more than one version if a
   // write failed, and the file couldn't be read to see whether it landed.
   own_versions: List<List<u8>>,
+  // Once a write has waited in vain, the next ones only try, or every move would be held up too.
+  is_busy: Bool = false,
 }
 
 type NameTaken {}
@@ -20,7 +25,7 @@ fn KeptFile.create(name: Str, record: [u8]) -> KeptFile {
   // not to replace one, but it can fail for some other reason before it finds the name taken.
   path = system.any_path(name)
   if io.exists(path) { fail NameTaken {} }
-  io.save_new(path, record) catch io.Error { reason: :exists, .. } { fail NameTaken {} }
+  io.save_new(path, record, patience) catch io.Error { reason: :exists, .. } { fail NameTaken {} }
 
   KeptFile { name, path, own_versions: [copy record] }
 }
@@ -30,7 +35,7 @@ fn KeptFile.write(edit self, record: [u8]) {
 
   path = @path
   var has_begun = false
-  io.update(path, found => {
+  io.update(path, wait: if @is_busy { 0s } else { patience }, found => {
     if found is some(bytes) {
       if not @own_versions.has(copy bytes) { fail ChangedByAnother {} }
       @own_versions = [copy bytes]
@@ -39,10 +44,12 @@ fn KeptFile.write(edit self, record: [u8]) {
     has_begun = true
     copy record
   }) catch e {
+    @is_busy = e is io.Error { reason: :busy, .. }
     if has_begun { @check_landing(record) }
     fail e
   }
 
+  @is_busy = false
   @own_versions = [copy record]
 }
 

@@ -222,12 +222,17 @@ test "a kill, a power cut or a failing disk leaves whole records, and other file
 
 test "of two games saved under one name at once, only one gets it" with scenarios {
   with_program(() => {
-    outputs = simulate(only: [], () => {
-      tasks.map([1, 2], seed => run_command("--seed {seed}", input: "save game.txt\n").stdout)
-    })
+    runs = simulate(only: [], () => tasks.map([1, 2], seed => {
+      began = Clock.monotonic()
+      output = run_command("--seed {seed}", input: "save game.txt\n").stdout
+      (output, Clock.monotonic() - began)
+    }))
 
-    kept = outputs.find_where(output => output.contains("Keeping")) else panic("one is first")
-    expect outputs[1 - kept].contains("game.txt already exists. Choose another name.")
+    // The other only gives up without a reason if it has waited a second for the first.
+    kept = runs.find_where(run => run.0.contains("Keeping")) else panic("one is first")
+    (output, time_taken) = runs[1 - kept]
+    expect output.contains("game.txt already exists. Choose another name.")
+      or (time_taken >= 1s and output.contains("Couldn't save to game.txt."))
     expect read_file("game.txt") == opening.replace("seed 1", "seed {kept + 1}")
   })
 }
@@ -252,46 +257,56 @@ test "of two games resumed from one file, the second to move says so and plays o
   })
 }
 
-// Suspends a command before one of its file operations, while `meanwhile` runs. Returns false if it
-// had ended by then.
-fn suspending(arguments: Str, input: Str, operation: Int, meanwhile: concurrent fn()) -> Bool {
-  (_, paused) = sim.pause_at_file_operation(
+// Suspends a command before one of its file operations, while `meanwhile` runs, and then lets it
+// end. This is tried at each operation, and returns none when there are no more.
+fn suspending<T>(arguments: Str, input: Str, meanwhile: concurrent fn() -> T) -> T? {
+  operation = each(1..=50)
+  (_, outcome) = sim.pause_at_file_operation(
     operation,
     1m,
     () => run_command(arguments, input),
-    _ => {
-      meanwhile()
-      true
-    },
+    _ => meanwhile(),
   )
+  if operation == 50 { expect outcome is none }
 
-  paused is not none
+  outcome
 }
 
 test "a game that's suspended as it writes doesn't hold up another on that file" with scenarios {
   with_program(() => {
     write_file("game.txt", two_people)
-    operation = each(1..=50)
-    was_suspended = suspending("--resume game.txt", "lift rack\n", operation, () => {
+    _ = suspending("--resume game.txt", "lift rack\n", () => {
       before = read_file("game.txt") else panic("it's never removed")
       told = ask(start_command("--resume game.txt"), "wade")
       expect told.contains(" wades back to the yard")
       expect read_file("game.txt")
         == if told.contains("\nCouldn't save to game.txt.\n") { before } else { before + "wade\n" }
     })
-
-    if operation == 50 { expect not was_suspended }  // So no operation was left out.
   })
 }
 
 test "nor does one that's suspended in its first save" with scenarios {
   with_program(() => {
-    operation = each(1..=50)
-    was_suspended = suspending("--seed 2", "save game.txt\n", operation, () => {
+    _ = suspending("--seed 2", "save game.txt\n", () => {
       told = ask(start_command("--seed 1"), "save game.txt")
       expect told.starts_with("Keeping") == (read_file("game.txt") == opening)
     })
+  })
+}
 
-    if operation == 50 { expect not was_suspended }
+test "the computer's replies don't each wait too, and saving catches up later" with scenarios {
+  with_program(() => {
+    write_file("game.txt", opening)
+
+    // This save writes the same record, so it changes nothing when it's let go.
+    game = suspending("--resume game.txt", "save game.txt\n", () => {
+      second = start_command("--resume game.txt")
+      expect ask(second, "wade").count("\nCouldn't save to game.txt.\n") is 0 | 4
+      _ = ask(second, "undo")
+      second
+    }) else return
+
+    expect not ask(game, "wheel f 3").contains("Couldn't")
+    expect read_file("game.txt") == "{opening}wheel yard-c-f 3\nlift b-c long\n"
   })
 }
