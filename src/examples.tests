@@ -5,10 +5,10 @@ import ./main
 fn with_program(scene: fn()) { scenarios.run(main.main, autostart: false, scene) }
 
 // What's printed after the welcome. Of each map, this keeps only the lines below the drawing.
-fn transcript(arguments: Str, input: Str) -> Text {
+fn transcript(arguments: Str, input: Str, seed: Int = 1) -> Text {
   ended = run_command(arguments, input)
   expect ended.exit_code == 0 and ended.stderr == ""
-  expect ended.stdout.starts_with("PLANKS ACROSS THE MUD (seed 1)\n")
+  expect ended.stdout.starts_with("PLANKS ACROSS THE MUD (seed {seed})\n")
   ended.stdout.lines()[5..].filter(line => not line.is_empty() and line.get(6) != '|').join("\n")
 }
 
@@ -225,7 +225,9 @@ const won = """
   lift yard-b medium, lay d-wall, wheel yard-a 2, wheel d-wall 2
   """
 
-const won_record: Text = won.split(',').map(line => "{line.trim()}\n").join("")
+fn as_record(lines: Str) -> Text { lines.split(',').map(line => "{line.trim()}\n").join("") }
+
+const won_record: Text = as_record(won)
 
 test "a won game is resumed, reopened and won again" with scenarios {
   with_program(() => {
@@ -591,5 +593,197 @@ test "a winning move is put back" with scenarios {
       Game over. Type undo, history, save or quit.
       """
     expect read_file("won.txt") == won_record
+  })
+}
+
+test "after a correction, the computer replies afresh to a move that's put back" with scenarios {
+  with_program(() => {
+    expect transcript(
+      "--seed 1",
+      "wheel f 2\nlift c-f long\nundo\nundo\nwheel f 3\nredo\nundo\nredo\nredo\nhistory\n",
+    ) == """
+       Rack: short, medium
+       @ Ruby  pile 12  barrow 0  stack [............] 0/12
+       & Otto  pile 12  barrow 0  stack [............] 0/12
+      Turn 1. Your move, Ruby (@).
+      Ruby wheels 2 bricks along yard-c-f.
+      Otto winches in a long plank from b-c.
+       Rack: short, medium
+       @ Ruby  pile 10  barrow 2  stack [............] 0/12
+       & Otto  pile 12  barrow 0  stack [............] 0/12  has a long plank
+      Turn 2. Your move, Ruby (@).
+      Ruby lifts a long plank from c-f.
+      Otto doubles yard-b, which now bears 8 bricks.
+       Rack: short, medium
+       @ Ruby  pile 10  barrow 2  stack [............] 0/12  has a long plank
+       & Otto  pile 12  barrow 0  stack [............] 0/12
+      Turn 3. Your move, Ruby (@).
+      Took back 2 moves.
+       Rack: short, medium
+       @ Ruby  pile 10  barrow 2  stack [............] 0/12
+       & Otto  pile 12  barrow 0  stack [............] 0/12  has a long plank
+      Turn 2. Your move, Ruby (@).
+      Took back 2 moves.
+       Rack: short, medium
+       @ Ruby  pile 12  barrow 0  stack [............] 0/12
+       & Otto  pile 12  barrow 0  stack [............] 0/12
+      Turn 1. Your move, Ruby (@).
+      Ruby wheels 3 bricks along yard-c-f.
+      Otto winches in a long plank from b-c.
+       Rack: short, medium
+       @ Ruby  pile 9   barrow 3  stack [............] 0/12
+       & Otto  pile 12  barrow 0  stack [............] 0/12  has a long plank
+      Turn 2. Your move, Ruby (@).
+      Put back 1 move.
+      Ruby lifts a long plank from c-f.
+      Otto wheels 3 bricks along yard-b-a.
+       Rack: short, medium
+       @ Ruby  pile 9   barrow 3  stack [............] 0/12  has a long plank
+       & Otto  pile 9   barrow 3  stack [............] 0/12  has a long plank
+      Turn 3. Your move, Ruby (@).
+      Took back 2 moves.
+       Rack: short, medium
+       @ Ruby  pile 9   barrow 3  stack [............] 0/12
+       & Otto  pile 12  barrow 0  stack [............] 0/12  has a long plank
+      Turn 2. Your move, Ruby (@).
+      Put back 2 moves.
+      Ruby lifts a long plank from c-f.
+      Otto wheels 3 bricks along yard-b-a.
+       Rack: short, medium
+       @ Ruby  pile 9   barrow 3  stack [............] 0/12  has a long plank
+       & Otto  pile 9   barrow 3  stack [............] 0/12  has a long plank
+      Turn 3. Your move, Ruby (@).
+      There's nothing to put back.
+      Turn 3. Your move, Ruby (@).
+      1. Ruby wheels 3 bricks along yard-c-f.
+      2. Otto winches in a long plank from b-c.
+      3. Ruby lifts a long plank from c-f.
+      4. Otto wheels 3 bricks along yard-b-a.
+      Turn 3. Your move, Ruby (@).
+      Tools down. The game is left unfinished.
+      """
+  })
+}
+
+test "so it takes a win that the correction has given it" with scenarios {
+  with_program(() => {
+    write_file("game.txt", as_record("""
+      planks record, seed 22, ruby human, otto normal, lift rack medium, lift d-e medium,
+      lay yard-b, wheel yard-b-a-d 3, lift rack long, lay d-wall, wheel yard-b-e-f 3,
+      wheel d-wall 3, wheel f-e-b-a-d-wall 3, wheel wall-d-a-b-yard 0, wheel wall-d-a-b-yard 0,
+      wheel yard-b-a-d-wall 3, wheel yard-b-a-d-wall 3, wheel wall-d-a-b-yard 0,
+      wheel wall-d-a-b-yard 0, wheel yard-b-a-d-wall 3, wheel yard-b-a-d 3, lift d-wall medium,
+      lay d-wall, lay f-wall, wheel d-wall 3, wheel wall-d-a-b-yard 0, wheel wall-d-a-b 0,
+      lift yard-b medium, lift a-b medium, lay yard-b, lay yard-b, lift b-e long, wheel b-yard 0,
+      wheel yard-b 3
+      """))
+    expect transcript("--resume game.txt", "undo\nundo\nlay a-b\nredo\nquit\n", seed: 22) == """
+      Resumed game.txt after 30 moves.
+       Rack: empty
+       @ Ruby  pile 3   barrow 0  stack [#########...] 9/12
+       & Otto  pile 0   barrow 3  stack [#########...] 9/12  has a long plank
+      Turn 16. Your move, Ruby (@).
+      Took back 2 moves.
+       Rack: empty
+       @ Ruby  pile 3   barrow 0  stack [#########...] 9/12
+       & Otto  pile 3   barrow 0  stack [#########...] 9/12  has a long plank
+      Turn 15. Your move, Ruby (@).
+      Took back 2 moves.
+       Rack: empty
+       @ Ruby  pile 3   barrow 0  stack [#########...] 9/12  has a medium plank
+       & Otto  pile 3   barrow 0  stack [#########...] 9/12
+      Turn 14. Your move, Ruby (@).
+      Ruby lays a plank across a-b, which now bears 4 bricks.
+      Otto winches in a medium plank from f-wall.
+       Rack: empty
+       @ Ruby  pile 3   barrow 0  stack [#########...] 9/12
+       & Otto  pile 3   barrow 0  stack [#########...] 9/12  has a medium plank
+      Turn 15. Your move, Ruby (@).
+      Put back 1 move.
+      Ruby wheels an empty barrow along b-yard.
+      Otto wheels 3 bricks along yard-b-a-d-wall, and stacks the load!
+       Rack: empty
+       @ Ruby  pile 3   barrow 0  stack [#########...] 9/12
+       & Otto  pile 0   barrow 0  stack [############] 12/12  has a medium plank
+      Otto wins, by 12 bricks to 9!
+      Game over. Type undo, history, save or quit.
+      """
+  })
+}
+
+test "replies that it wouldn't choose go back as made, until a move is typed" with scenarios {
+  with_program(() => {
+    write_file("game.txt", as_record("""
+      planks record, seed 1, ruby human, otto normal, wheel yard-c-f 3, lift rack short,
+      lift c-f long, wheel yard-b 1
+      """))
+    expect transcript(
+      "--resume game.txt",
+      "undo\nundo\nredo\nredo\nhistory\nundo\nundo\nwheel f 3\nredo\nhistory\n",
+    ) == """
+      Resumed game.txt after 4 moves.
+       Rack: medium
+       @ Ruby  pile 9   barrow 3  stack [............] 0/12  has a long plank
+       & Otto  pile 11  barrow 1  stack [............] 0/12  has a short plank
+      Turn 3. Your move, Ruby (@).
+      Took back 2 moves.
+       Rack: medium
+       @ Ruby  pile 9   barrow 3  stack [............] 0/12
+       & Otto  pile 12  barrow 0  stack [............] 0/12  has a short plank
+      Turn 2. Your move, Ruby (@).
+      Took back 2 moves.
+       Rack: short, medium
+       @ Ruby  pile 12  barrow 0  stack [............] 0/12
+       & Otto  pile 12  barrow 0  stack [............] 0/12
+      Turn 1. Your move, Ruby (@).
+      Put back 2 moves.
+      Ruby wheels 3 bricks along yard-c-f.
+      Otto takes a short plank from the rack.
+       Rack: medium
+       @ Ruby  pile 9   barrow 3  stack [............] 0/12
+       & Otto  pile 12  barrow 0  stack [............] 0/12  has a short plank
+      Turn 2. Your move, Ruby (@).
+      Put back 2 moves.
+      Ruby lifts a long plank from c-f.
+      Otto wheels 1 brick along yard-b.
+       Rack: medium
+       @ Ruby  pile 9   barrow 3  stack [............] 0/12  has a long plank
+       & Otto  pile 11  barrow 1  stack [............] 0/12  has a short plank
+      Turn 3. Your move, Ruby (@).
+      1. Ruby wheels 3 bricks along yard-c-f.
+      2. Otto takes a short plank from the rack.
+      3. Ruby lifts a long plank from c-f.
+      4. Otto wheels 1 brick along yard-b.
+      Turn 3. Your move, Ruby (@).
+      Took back 2 moves.
+       Rack: medium
+       @ Ruby  pile 9   barrow 3  stack [............] 0/12
+       & Otto  pile 12  barrow 0  stack [............] 0/12  has a short plank
+      Turn 2. Your move, Ruby (@).
+      Took back 2 moves.
+       Rack: short, medium
+       @ Ruby  pile 12  barrow 0  stack [............] 0/12
+       & Otto  pile 12  barrow 0  stack [............] 0/12
+      Turn 1. Your move, Ruby (@).
+      Ruby wheels 3 bricks along yard-c-f.
+      Otto winches in a long plank from b-c.
+       Rack: short, medium
+       @ Ruby  pile 9   barrow 3  stack [............] 0/12
+       & Otto  pile 12  barrow 0  stack [............] 0/12  has a long plank
+      Turn 2. Your move, Ruby (@).
+      Put back 1 move.
+      Ruby lifts a long plank from c-f.
+      Otto wheels 3 bricks along yard-b-a.
+       Rack: short, medium
+       @ Ruby  pile 9   barrow 3  stack [............] 0/12  has a long plank
+       & Otto  pile 9   barrow 3  stack [............] 0/12  has a long plank
+      Turn 3. Your move, Ruby (@).
+      1. Ruby wheels 3 bricks along yard-c-f.
+      2. Otto winches in a long plank from b-c.
+      3. Ruby lifts a long plank from c-f.
+      4. Otto wheels 3 bricks along yard-b-a.
+      Turn 3. Your move, Ruby (@).
+      Tools down. The game is left unfinished.
+      """
   })
 }
