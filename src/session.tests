@@ -418,3 +418,34 @@ test "any mix of moves, undos and redos goes as in a plain model" (seed: Int, co
     expect deeds_of(session) == deeds and session.waiting.size == waiting.size
   }
 }
+
+test "after any corrections, the replies are those of playing straight through" (
+  seed: Int,
+  person: Side,
+) {
+  (ruby, otto) = if person == :ruby { (Player.human, Player.easy) } else { (:easy, :human) }
+  var start = Session.new(Game.new(layout.from_seed(seed)), ruby, otto, seed)
+  let_computer_play(edit start)
+
+  var session = start, rng = random.new(seed)
+  for _ in 0..8 {
+    type_any_moves(edit session, rng.below(6), edit rng)
+    session = after_typing(session, List.filled(rng.below(6), "undo"))
+    type_any_moves(edit session, rng.below(3), edit rng)
+    session = after_typing(session, List.filled(rng.below(6), "redo"))
+
+    var straight = start
+    for deed in deeds_of(session).filter(deed => deed.side == person) {
+      straight = after_typing(straight, [notation.write_in_full(deed.move)])
+    }
+
+    expect deeds_of(session) == deeds_of(straight)
+  }
+}
+
+fn type_any_moves(edit session: Session, count: Int, edit rng: random.Rng) {
+  for _ in 0..count {
+    move = rng.choice(moves.legal(session.game())) else return
+    session = after_typing(session, [notation.write(move)])
+  }
+}
