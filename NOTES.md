@@ -1,15 +1,5 @@
 # Notes
 
-## Open questions
-- **What should `redo` do with a move that a correction has spoiled?** Say that its plank is gone,
-  its load is now too heavy, or a wade has changed whose turn it is. The ticket puts moves back just
-  as they were made, but rules 1 to 7 come first. So a person's move is refused, and keeps waiting.
-  If it's only the computer's move that's spoiled, the person's goes back, and the computer chooses
-  afresh. The alternative is to refuse both.
-- **Should the computer's old move go back after a correction, if it would now choose another?** It
-  does, if it's still fair, as the ticket says. Rule 9 is taken to be about the replies that the
-  computer chooses, after all the moves that stand. The alternative is to have it choose again.
-
 ## Rules that must always hold
 1. My barrow never crosses a span that can't bear its load, or a gap with no plank.
 2. Nobody takes a plank from the span that I'm using.
@@ -27,6 +17,7 @@
     history that I had before them.
 13. When nothing is waiting, `redo` changes nothing.
 14. A kept file that something else has changed is left alone.
+15. After a correction, the computer's replies are those that I'd get by playing straight through.
 
 ## Other rules
 - A barrow takes up to 6 bricks, and is only loaded in the yard. It's tipped out when it stops at the
@@ -55,11 +46,13 @@
 - `undo` takes back the latest move of a builder whom a person now plays, and every move since.
   Those moves wait, and `redo` puts back the latest undo's. Waiting moves aren't saved.
 - A move that a person types takes the place of what the next `redo` would have put back, even if
-  that was the other builder's. Nothing else but `undo` and `redo` changes what's waiting.
+  that was the other builder's. It also forgets all of the computer's waiting moves, even if it's
+  the same move as before. Nothing else but `undo` and `redo` changes what's waiting.
+- Replies that were taken back since the latest typed move go back as they were made, even ones that
+  the computer wouldn't choose.
 - A move only goes back if it's fair now, and it's the turn of the builder who made it. Its route,
   load and plank are never changed to fit, so a lay needs a plank of the same length in hand.
-- If a person's move can't go back, `redo` says why and changes nothing. If one of the computer's
-  can't, or comes after a win, it's forgotten with the rest of that undo's moves.
+- If a person's move can't go back, `redo` says why and changes nothing, so it keeps waiting.
 - If it's the computer's turn after a `redo`, it moves as usual, and the map waits until it has.
 - After a win in which a person plays, only `undo`, `history`, `save`, `map`, `rules`, `help` and
   `quit` work. Two computers stop at the result.

@@ -58,11 +58,12 @@ These cost no turn. All but `redo` also work after a win, when the game waits fo
 
 A move that you type takes the place of what the next `redo` would have put back, and the rest keep
 waiting. So after three undos you can type a corrected move, and `redo` twice for your later ones.
+The computer's waiting moves are all forgotten when you type one. It replies afresh to each that you
+put back, just as if you'd played straight through.
 
 A correction can spoil a later move, so that it's no longer fair, it's the other builder's turn, or
-it would lay a plank of another length. If that move is a person's, `redo` says why and changes
-nothing, and you can type another in its place. If it's the computer's, yours goes back, and the
-computer chooses afresh from there.
+it would lay a plank of another length. Then `redo` says why and changes nothing, and you can type
+another in its place.
 
 `--resume FILE` carries on from a record, and keeps the game in that file. `--ruby` and `--otto`
 replace its players, and `--seed` can't be used with it. A record is plain text:
@@ -121,9 +122,9 @@ Turns, undo and redo (src/session.stet, src/history.stet and src/record.stet):
 - `redo` puts back the latest undo's moves in order, with the same builders, routes, loads and
   lengths of plank. It stops at the first that can't be made that way. If that's a person's move,
   nothing changes. If it's the computer's, the rest of that undo's moves are forgotten.
-- A move that you type forgets the latest undo's waiting moves, and no others. It does so even if
-  they're the other builder's, or `redo` has refused them. Refused moves, the computer's moves and
-  commands other than `undo` and `redo` leave what's waiting alone.
+- A move that you type forgets the latest undo's waiting moves and all of the computer's, and no
+  others. It does so even if they're the other builder's, or `redo` has refused them. Refused moves,
+  the computer's moves and commands other than `undo` and `redo` leave what's waiting alone.
 
 Saving (src/keeper.stet and src/main.stet):
 
@@ -148,16 +149,14 @@ or what's written in a record, or of how the main loop passes your lines to the 
   though another that you spell out may leave a different span in use.
 - That a record reads back as the very game that was written, which records are refused and at what
   line, that 10,000 moves resume within a second, and that a resumed game has no moves waiting.
-- That the computer plays the same after an undo or a resume. Its choices and hints are worked out
-  from the seed and the history alone.
+- That the computer plays the same after an undo, a correction or a resume. Its choices and hints
+  are worked out from the seed and the history alone.
 - That the file is updated after every move, undo and redo, and left alone if something else has
   changed it, even to an earlier version. This is tried on any mix of changes and failed writes.
 - That a kill, a power cut or a failing disk leaves a whole record, and that a suspended game
   doesn't freeze another. These are tried in a simulation.
 - All that's printed, including that the map shows every plank and brick, and the exit codes.
 - That the computer takes a win and puts off a loss, as far as it looks, whatever it has seen before.
-  This is about the moves that it chooses. After a correction, one that `redo` puts back may miss a
-  win.
 - That the computer delivers, steals and finishes its games. It's played against itself, and against
   five rivals who only steal, hoard or block (src/rivals.tests). The easy level is tried on
   generated sites, normal on ten and hard on one. A cleverer rival might still hold it off for ever.

@@ -20,7 +20,8 @@ pub type Session {
   pub readonly ruby: Player,
   pub readonly otto: Player,
   pub readonly seed: Int,
-  // The moves that each undo took back, with the latest undo's last.
+  // The moves that each undo took back, with the latest undo's last. The computer's only wait
+  // until a move is typed, so they only ever go back in the game that they were made in.
   waiting: List<List<Step>> = [],
   has_quit: Bool = false,
 }
@@ -112,7 +113,7 @@ pub fn Session.respond(edit self, line: Str) -> Text? {
       before.game().refusal(move) is none
         and @game() == after(before.game(), move)
         and is_recorded(before, move, self)
-        and @waiting == before.waiting[..max(before.waiting.size - 1, 0)]
+        and is_replaced(before, self)
     }
   }
 
@@ -138,6 +139,7 @@ pub fn Session.respond(edit self, line: Str) -> Text? {
       move = notation.parse(@game(), command) catch mistake { return mistake.message }
       told = @play(move) catch refusal { return narration.explain(refusal) }
       _ = @waiting.pop()  // The move takes the place of what `redo` would have put back.
+      @forget_replies()
       told
     }
   }
@@ -146,6 +148,17 @@ pub fn Session.respond(edit self, line: Str) -> Text? {
 // The move follows all the earlier ones, with the position that it was made from.
 spec fn is_recorded(before: Session, move: Move, now: Session) -> Bool {
   now.history.steps == before.history.steps + [Step { before: before.history.game, move }]
+}
+
+// The move that `redo` would have put back is forgotten, and so are all of the computer's. The rest
+// of the people's moves keep waiting, in their order.
+spec fn is_replaced(before: Session, now: Session) -> Bool {
+  now.waiting.size == max(before.waiting.size - 1, 0)
+    and every i, taken in now.waiting { taken == before.waiting[i][..1] }
+}
+
+fn Session.forget_replies(edit self) {
+  for edit taken in @waiting { taken.truncate(1) }
 }
 
 // The latest move of a person waits with all that followed, and the game is as it was before it.
@@ -191,7 +204,7 @@ spec fn is_redone(before: Session, now: Session) -> Bool {
 }
 
 // An undo's first move is a person's, which keeps waiting if it doesn't fit. The rest are the
-// computer's, which can choose again.
+// computer's replies to it.
 fn Session.redo(edit self) -> Text {
   claim is_redone(old self, self)
 
@@ -202,9 +215,6 @@ fn Session.redo(edit self) -> Text {
   count = @history.put_back(taken)
   var story = "Put back {narration.move_count(count)}."
   for i in first..@moves_made() { story += "\n{narration.describe_step(@history, i)}" }
-  if count < taken.size and not @is_won() {
-    story += "\nThe rest no longer fits, and is forgotten."
-  }
 
   _ = @waiting.pop()
   @with_map(story)

@@ -322,13 +322,12 @@ test "a lift isn't put back if the plank is now in use" {
   )
 }
 
-test "if the computer's move is spoiled, the person's goes back and the computer chooses afresh" {
+test "after a correction, only the person's move goes back, and the computer chooses afresh" {
   start = Session.new(Game.new(layout.from_seed(1)), :human, :easy, seed: 1)
   var session = after_typing(start, ["wheel b 4", "wade", "undo", "undo", "wheel f 3"])
   expect session.respond("redo") == """
     Put back 1 move.
     Ruby wades back to the yard, at a cost of 3 turns. The load goes on the pile.
-    The rest no longer fits, and is forgotten.
     """
 
   let_computer_play(edit session)
@@ -412,6 +411,7 @@ test "any mix of moves, undos and redos goes as in a plain model" (seed: Int, co
         deeds.push(deed_in(session.game(), move))
         _ = session.respond(notation.write(move))
         _ = waiting.pop()
+        for edit taken in waiting { taken.retain(deed => computer != deed.side) }
       }
     }
 
