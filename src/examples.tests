@@ -787,3 +787,160 @@ test "replies that it wouldn't choose go back as made, until a move is typed" wi
       """
   })
 }
+
+test "after a wade, redo reaches past the other builder's waiting move" with scenarios {
+  with_program(() => {
+    expect transcript(
+      "--seed 1 --otto human",
+      "wheel f 3\nwheel a 3\nwheel y\nwheel y\nundo\nundo\nundo\nundo\nwade\nredo\nredo\nredo\nhistory\n",
+    ) == """
+       Rack: short, medium
+       @ Ruby  pile 12  barrow 0  stack [............] 0/12
+       & Otto  pile 12  barrow 0  stack [............] 0/12
+      Turn 1. Your move, Ruby (@).
+      Ruby wheels 3 bricks along yard-c-f.
+       Rack: short, medium
+       @ Ruby  pile 9   barrow 3  stack [............] 0/12
+       & Otto  pile 12  barrow 0  stack [............] 0/12
+      Turn 1. Your move, Otto (&).
+      Otto wheels 3 bricks along yard-b-a.
+       Rack: short, medium
+       @ Ruby  pile 9   barrow 3  stack [............] 0/12
+       & Otto  pile 9   barrow 3  stack [............] 0/12
+      Turn 2. Your move, Ruby (@).
+      Ruby wheels 3 bricks along f-c-yard, and tips the load back on the pile.
+       Rack: short, medium
+       @ Ruby  pile 12  barrow 0  stack [............] 0/12
+       & Otto  pile 9   barrow 3  stack [............] 0/12
+      Turn 2. Your move, Otto (&).
+      Otto wheels 3 bricks along a-b-yard, and tips the load back on the pile.
+       Rack: short, medium
+       @ Ruby  pile 12  barrow 0  stack [............] 0/12
+       & Otto  pile 12  barrow 0  stack [............] 0/12
+      Turn 3. Your move, Ruby (@).
+      Took back 1 move.
+       Rack: short, medium
+       @ Ruby  pile 12  barrow 0  stack [............] 0/12
+       & Otto  pile 9   barrow 3  stack [............] 0/12
+      Turn 2. Your move, Otto (&).
+      Took back 1 move.
+       Rack: short, medium
+       @ Ruby  pile 9   barrow 3  stack [............] 0/12
+       & Otto  pile 9   barrow 3  stack [............] 0/12
+      Turn 2. Your move, Ruby (@).
+      Took back 1 move.
+       Rack: short, medium
+       @ Ruby  pile 9   barrow 3  stack [............] 0/12
+       & Otto  pile 12  barrow 0  stack [............] 0/12
+      Turn 1. Your move, Otto (&).
+      Took back 1 move.
+       Rack: short, medium
+       @ Ruby  pile 12  barrow 0  stack [............] 0/12
+       & Otto  pile 12  barrow 0  stack [............] 0/12
+      Turn 1. Your move, Ruby (@).
+      Ruby wades back to the yard, at a cost of 3 turns.
+       Rack: short, medium
+       @ Ruby  pile 12  barrow 0  stack [............] 0/12
+       & Otto  pile 12  barrow 0  stack [............] 0/12
+      Turn 1. Your move, Otto (&).
+      Put back 1 move.
+      Otto wheels 3 bricks along yard-b-a.
+       Rack: short, medium
+       @ Ruby  pile 12  barrow 0  stack [............] 0/12
+       & Otto  pile 9   barrow 3  stack [............] 0/12
+      Turn 2. Your move, Otto (&).
+      Put back 1 move.
+      Otto wheels 3 bricks along a-b-yard, and tips the load back on the pile.
+       Rack: short, medium
+       @ Ruby  pile 12  barrow 0  stack [............] 0/12
+       & Otto  pile 12  barrow 0  stack [............] 0/12
+      Turn 3. Your move, Otto (&).
+      Can't put back Ruby's move, wheel f-c-yard 3. It's Otto's turn.
+      Turn 3. Your move, Otto (&).
+      1. Ruby wades back to the yard, at a cost of 3 turns.
+      2. Otto wheels 3 bricks along yard-b-a.
+      3. Otto wheels 3 bricks along a-b-yard, and tips the load back on the pile.
+      Turn 3. Your move, Otto (&).
+      Tools down. The game is left unfinished.
+      """
+  })
+}
+
+test "typed moves leave the other builder's waiting" with scenarios {
+  with_program(() => {
+    expect transcript(
+      "--seed 1 --otto human",
+      "wheel b 3\nwheel c 2\nlift a-b\nlift c-f\nundo\nundo\nundo\nwade\nredo\nwheel y\nlay yard-b\nredo\nredo\n",
+    ) == """
+       Rack: short, medium
+       @ Ruby  pile 12  barrow 0  stack [............] 0/12
+       & Otto  pile 12  barrow 0  stack [............] 0/12
+      Turn 1. Your move, Ruby (@).
+      Ruby wheels 3 bricks along yard-b.
+       Rack: short, medium
+       @ Ruby  pile 9   barrow 3  stack [............] 0/12
+       & Otto  pile 12  barrow 0  stack [............] 0/12
+      Turn 1. Your move, Otto (&).
+      Otto wheels 2 bricks along yard-c.
+       Rack: short, medium
+       @ Ruby  pile 9   barrow 3  stack [............] 0/12
+       & Otto  pile 10  barrow 2  stack [............] 0/12
+      Turn 2. Your move, Ruby (@).
+      Ruby lifts a medium plank from a-b.
+       Rack: short, medium
+       @ Ruby  pile 9   barrow 3  stack [............] 0/12  has a medium plank
+       & Otto  pile 10  barrow 2  stack [............] 0/12
+      Turn 2. Your move, Otto (&).
+      Otto lifts a long plank from c-f.
+       Rack: short, medium
+       @ Ruby  pile 9   barrow 3  stack [............] 0/12  has a medium plank
+       & Otto  pile 10  barrow 2  stack [............] 0/12  has a long plank
+      Turn 3. Your move, Ruby (@).
+      Took back 1 move.
+       Rack: short, medium
+       @ Ruby  pile 9   barrow 3  stack [............] 0/12  has a medium plank
+       & Otto  pile 10  barrow 2  stack [............] 0/12
+      Turn 2. Your move, Otto (&).
+      Took back 1 move.
+       Rack: short, medium
+       @ Ruby  pile 9   barrow 3  stack [............] 0/12
+       & Otto  pile 10  barrow 2  stack [............] 0/12
+      Turn 2. Your move, Ruby (@).
+      Took back 1 move.
+       Rack: short, medium
+       @ Ruby  pile 9   barrow 3  stack [............] 0/12
+       & Otto  pile 12  barrow 0  stack [............] 0/12
+      Turn 1. Your move, Otto (&).
+      Otto wades back to the yard, at a cost of 3 turns.
+       Rack: short, medium
+       @ Ruby  pile 9   barrow 3  stack [............] 0/12
+       & Otto  pile 12  barrow 0  stack [............] 0/12
+      Turn 2. Your move, Ruby (@).
+      Put back 1 move.
+      Ruby lifts a medium plank from a-b.
+       Rack: short, medium
+       @ Ruby  pile 9   barrow 3  stack [............] 0/12  has a medium plank
+       & Otto  pile 12  barrow 0  stack [............] 0/12
+      Turn 3. Your move, Ruby (@).
+      Ruby wheels 3 bricks along b-yard, and tips the load back on the pile.
+       Rack: short, medium
+       @ Ruby  pile 12  barrow 0  stack [............] 0/12  has a medium plank
+       & Otto  pile 12  barrow 0  stack [............] 0/12
+      Turn 4. Your move, Ruby (@).
+      Ruby doubles yard-b, which now bears 8 bricks.
+       Rack: short, medium
+       @ Ruby  pile 12  barrow 0  stack [............] 0/12
+       & Otto  pile 12  barrow 0  stack [............] 0/12
+      Turn 4. Your move, Otto (&).
+      Put back 1 move.
+      Otto winches in a long plank from c-f.
+       Rack: short, medium
+       @ Ruby  pile 12  barrow 0  stack [............] 0/12
+       & Otto  pile 12  barrow 0  stack [............] 0/12  has a long plank
+      Turn 5. Your move, Ruby (@).
+      There's nothing to put back.
+      Turn 5. Your move, Ruby (@).
+      Tools down. The game is left unfinished.
+      """
+  })
+}
