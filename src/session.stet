@@ -117,6 +117,11 @@ pub fn Session.respond(edit self, line: Str) -> Text? {
     }
   }
 
+  // Whatever one person types, the other's moves keep waiting.
+  claim every taken in before.waiting {
+    taken[0].before.mover() == before.game().mover() or any kept in @waiting { kept[0] == taken[0] }
+  }
+
   claim @has_quit == (line.trim().lower_ascii() == "quit")
 
   command = line.trim().lower_ascii()

@@ -382,40 +382,47 @@ test "any mix of moves, undos and redos goes as in a plain model" (seed: Int, co
   ruby: Player = if computer == :ruby { :easy } else { :human }
   otto: Player = if computer == :otto { :easy } else { :human }
   var session = Session.new(start, ruby, otto, seed), rng = random.new(seed)
-  var waiting = List<List<Deed>>(), kind = 2
+  var waiting = List.filled(2, List<List<Deed>>()), kind = 2  // Each builder has their own.
   for _ in 0..80 {
     // Lines of one kind come in runs, so that many undos can wait at once.
     if rng.below(2) == 0 { kind = rng.below(3) }
 
     let_computer_play(edit session)
     var deeds = deeds_of(session)
+    mover = Int(session.game().mover())
     match kind {
       0 => {
         _ = session.respond("undo")
         if deeds.find_last_where(deed => computer != deed.side) is some(latest) {
-          waiting.push(deeds.split_off(latest))
+          maker = Int(deeds[latest].side)
+          waiting[maker].push(deeds.split_off(latest))
         }
       }
       1 => {
         _ = session.respond("redo")
         made = deeds.size
-        for deed in waiting.last() else [] {
+        for deed in waiting[mover].last() else [] {
           if not can_be_done(start, deeds + [deed]) { break }
           deeds.push(deed)
         }
 
-        if deeds.size > made { _ = waiting.pop() }
+        if deeds.size > made { _ = waiting[mover].pop() }
       }
       else => {
         move = rng.choice(moves.legal(session.game())) else continue
         deeds.push(deed_in(session.game(), move))
         _ = session.respond(notation.write(move))
-        _ = waiting.pop()
-        for edit taken in waiting { taken.retain(deed => computer != deed.side) }
+        _ = waiting[mover].pop()
+        for edit taken in waiting[mover] { taken.retain(deed => computer != deed.side) }
       }
     }
 
-    expect deeds_of(session) == deeds and session.waiting.size == waiting.size
+    expect deeds_of(session) == deeds
+    for side in Side.all {
+      own = session.waiting.filter(taken => taken[0].before.mover() == side)
+      expect own.map(taken => taken.map(step => deed_in(step.before, step.move)))
+        == waiting[Int(side)]
+    }
   }
 }
 
