@@ -44,10 +44,12 @@
   same plank for ever, or by carrying about one that it can't lay.
 - The same seed, players and moves give the same game. Nothing is saved without `save` or `--resume`.
 - `undo` takes back the latest move of a builder whom a person now plays, and every move since.
-  Those moves wait, and `redo` puts back the latest undo's. Waiting moves aren't saved.
-- A move that a person types takes the place of what the next `redo` would have put back, even if
-  that was the other builder's. It also forgets all of the computer's waiting moves, even if it's
-  the same move as before. Nothing else but `undo` and `redo` changes what's waiting.
+  Those moves wait, and aren't saved.
+- `redo` puts back the next waiting move of the builder whose turn it is. If only the other person's
+  are waiting, it refuses the next of those.
+- A move that a person types takes the place of their own next waiting move, if they have one, and
+  never the other person's. It also forgets all of the computer's waiting moves, even if it's the
+  same move as before. Nothing else but `undo` and `redo` changes what's waiting.
 - Replies that were taken back since the latest typed move go back as they were made, even ones that
   the computer wouldn't choose.
 - A move only goes back if it's fair now, and it's the turn of the builder who made it. Its route,

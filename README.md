@@ -48,22 +48,23 @@ These cost no turn. All but `redo` also work after a win, when the game waits fo
 
 - `undo` takes back the latest move of a builder whom a person now plays, and every move since. You
   can repeat it, back to the start.
-- `redo` puts back the moves that the latest `undo` took, the computer's included, just as they were
-  made. Repeat it to work through the earlier undos. Moves that are waiting for it aren't saved.
+- `redo` puts back the next waiting move of the builder whose turn it is, and any of the computer's
+  that were taken back with it, just as they were made. Repeat it to work through the earlier undos.
+  Moves that are waiting for it aren't saved.
 - `history` tells every move that stands.
 - `save FILE` writes a record of the game, and updates it after every move, undo and redo. It
   refuses a name that another file has. If a write fails, another game holds the file for over a
   second, or something else has changed it, you're told `Couldn't save to FILE.` and play on. Later
   updates catch up if the file is unchanged, or you can save under another name.
 
-A move that you type takes the place of what the next `redo` would have put back, and the rest keep
-waiting. So after three undos you can type a corrected move, and `redo` twice for your later ones.
-The computer's waiting moves are all forgotten when you type one. It replies afresh to each that you
-put back, just as if you'd played straight through.
+A move that you type takes the place of your own next waiting move, if you have one, and never the
+other person's. So after three undos you can type a corrected move, and `redo` twice for the later
+ones. The computer's waiting moves are all forgotten when you type one. It replies afresh to each
+that you put back, just as if you'd played straight through.
 
-A correction can spoil a later move, so that it's no longer fair, it's the other builder's turn, or
-it would lay a plank of another length. Then `redo` says why and changes nothing, and you can type
-another in its place.
+A correction can spoil a later move, so that it's no longer fair, or would lay a plank of another
+length. Then `redo` says why and changes nothing, and you can type another in its place. It also
+refuses if only the other person's moves are waiting.
 
 `--resume FILE` carries on from a record, and keeps the game in that file. `--ruby` and `--otto`
 replace its players, and `--seed` can't be used with it. A record is plain text:
@@ -119,12 +120,13 @@ Turns, undo and redo (src/session.stet, src/history.stet and src/record.stet):
   a builder whom a person now plays. If there's no such move, it changes nothing.
 - Undos that take moves back, followed at once by as many redos, give exactly the game and history
   that you had before them. When nothing is waiting, or after a win, `redo` changes nothing.
-- `redo` puts back the latest undo's moves in order, with the same builders, routes, loads and
-  lengths of plank. It stops at the first that can't be made that way. If that's a person's move,
-  nothing changes. If it's the computer's, the rest of that undo's moves are forgotten.
-- A move that you type forgets the latest undo's waiting moves and all of the computer's, and no
-  others. It does so even if they're the other builder's, or `redo` has refused them. Refused moves,
-  the computer's moves and commands other than `undo` and `redo` leave what's waiting alone.
+- `redo` puts back the next waiting move of the builder whose turn it is, with the same route, load
+  and length of plank. If there's none, or it can't be made that way, nothing changes. Any replies
+  that wait with it follow in order, as far as they can be made that way.
+- A move that you type forgets your own next waiting move, even if `redo` has refused it, and all of
+  the computer's, and no others. Refused moves, the computer's moves and commands other than `undo`
+  and `redo` leave what's waiting alone.
+- Whatever one person types, the other's moves keep waiting.
 
 Saving (src/keeper.stet and src/main.stet):
 

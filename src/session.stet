@@ -101,8 +101,8 @@ pub fn Session.prompt(self) -> Text {
 pub fn Session.respond(edit self, line: Str) -> Text? {
   proved require not @is_over() and @computer_level() is none
 
-  // Apart from undo and redo, a line either makes one fair move in place of what would have been
-  // put back next, or leaves alone the game, its moves and those that are waiting.
+  // Apart from undo and redo, a line either makes one fair move in place of the mover's next
+  // waiting one, or leaves alone the game, its moves and those that are waiting.
   spec before = old self
   claim if line.trim().lower_ascii() == "undo" {
     is_undone(before, self)
@@ -142,8 +142,9 @@ pub fn Session.respond(edit self, line: Str) -> Text? {
     "hint" => "Try: {notation.write(@choose(:hard))}"
     else => {
       move = notation.parse(@game(), command) catch mistake { return mistake.message }
+      replaced = @next_waiting()
       told = @play(move) catch refusal { return narration.explain(refusal) }
-      _ = @waiting.pop()  // The move takes the place of what `redo` would have put back.
+      if replaced is some(at) { _ = @waiting.remove(at) }
       @forget_replies()
       told
     }
@@ -155,11 +156,31 @@ spec fn is_recorded(before: Session, move: Move, now: Session) -> Bool {
   now.history.steps == before.history.steps + [Step { before: before.history.game, move }]
 }
 
-// The move that `redo` would have put back is forgotten, and so are all of the computer's. The rest
-// of the people's moves keep waiting, in their order.
+// Finds the latest undo that took back a move of the builder whose turn it is.
+fn Session.next_waiting(self) -> Int? {
+  spec mover = @game().mover()
+  claim if result is some(at) {
+    0 <= at < @waiting.size
+      and every i in at..@waiting.size { (@waiting[i][0].before.mover() == mover) == (i == at) }
+  } else {
+    every taken in @waiting { taken[0].before.mover() != mover }
+  }
+
+  side = @game().mover()
+  @waiting.find_last_where(taken => taken[0].before.mover() == side)
+}
+
+// What's waiting, apart from the mover's next move and the replies to it.
+spec fn waiting_after_next(session: Session) -> [List<Step>] {
+  at = session.next_waiting() else return session.waiting
+  session.waiting[..at] + session.waiting[at + 1..]
+}
+
+// The mover's next waiting move is forgotten, and so are all of the computer's. The rest of the
+// people's moves keep waiting, in their order.
 spec fn is_replaced(before: Session, now: Session) -> Bool {
-  now.waiting.size == max(before.waiting.size - 1, 0)
-    and every i, taken in now.waiting { taken == before.waiting[i][..1] }
+  rest = waiting_after_next(before)
+  now.waiting.size == rest.size and every i, taken in now.waiting { taken == rest[i][..1] }
 }
 
 fn Session.forget_replies(edit self) {
@@ -198,14 +219,14 @@ fn Session.undo(edit self) -> Text {
   "Took back {narration.move_count(taken_back)}.\n{@map()}"
 }
 
-// The latest undo's moves are put back as far as they fit, and no longer wait. If there are none,
-// or the first doesn't fit, nothing has changed.
+// The mover's next waiting move is put back, with the replies to it as far as they fit, and they no
+// longer wait. If there's no such move, or it doesn't fit, nothing has changed.
 spec fn is_redone(before: Session, now: Session) -> Bool {
-  taken = before.waiting.last() else return now == before
+  at = before.next_waiting() else return now == before
+  taken = before.waiting[at]
   if not fits(taken[0], before.history.game) { return now == before }
 
-  is_put_back(before.history, taken, now.history)
-    and now.waiting == before.waiting[..before.waiting.size - 1]
+  is_put_back(before.history, taken, now.history) and now.waiting == waiting_after_next(before)
 }
 
 // An undo's first move is a person's, which keeps waiting if it doesn't fit. The rest are the
@@ -213,7 +234,11 @@ spec fn is_redone(before: Session, now: Session) -> Bool {
 fn Session.redo(edit self) -> Text {
   claim is_redone(old self, self)
 
-  taken = @waiting.last() else return "There's nothing to put back."
+  if @waiting.is_empty() { return "There's nothing to put back." }
+
+  // If only the other person's moves are waiting, the next of those is refused as out of turn.
+  at = @next_waiting() else (@waiting.size - 1)
+  taken = @waiting[at]
   if taken[0].misfit(@game()) is some(misfit) { return narration.explain_misfit(taken[0], misfit) }
 
   first = @moves_made()
@@ -221,7 +246,7 @@ fn Session.redo(edit self) -> Text {
   var story = "Put back {narration.move_count(count)}."
   for i in first..@moves_made() { story += "\n{narration.describe_step(@history, i)}" }
 
-  _ = @waiting.pop()
+  _ = @waiting.remove(at)
   @with_map(story)
 }
 
