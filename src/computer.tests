@@ -80,35 +80,58 @@ test "it takes a sure win, even by a move that looks like a repeat" {
   expect computer.choose(game, each(Level.normal, Level.hard)) == :lay(:b_c)
 }
 
+// Every position that a fair move leads to. Routes are grown a step at a time, and may double back,
+// until every span that can be reached has been crossed both ways.
+fn options_in(game: Game) -> List<Game> {
+  var found = moves.legal(game).filter(move => move is not :wheel(_, _))
+  for bricks in 0..=6 {
+    if game.load_refusal(bricks) is not none { continue }
+
+    var routes: List<List<Spot>> = [[game.builder(game.mover()).spot]]
+    var crossed = List<(Spot, Spot)>()
+    while routes.pop() is some(route) {
+      from = route[route.size - 1]
+      for to in Gap.all.filter_map(gap => gap.across_from(from)) {
+        if crossed.has((from, to)) or game.step_refusal(from, to, bricks) is not none { continue }
+        crossed.push((from, to))
+        routes.push(route + [to])
+        if to != route[0] { found.push(:wheel(route + [to], bricks)) }
+      }
+    }
+  }
+
+  found.map(move => after(game, move))
+}
+
 // Whether `side` wins within this many moves, whatever the rival does. It uses no scores.
 fn can_force_win(game: Game, side: Side, moves_left: Int) -> Bool {
   if moves_left == 0 or game.winner() is not none { return game.winner() == side }
 
   if game.mover() == side {
-    moves.legal(game).any(move => can_force_win(after(game, move), side, moves_left - 1))
+    options_in(game).any(option => can_force_win(option, side, moves_left - 1))
   } else {
-    moves.legal(game).all(move => can_force_win(after(game, move), side, moves_left - 1))
+    options_in(game).all(option => can_force_win(option, side, moves_left - 1))
   }
 }
 
 // The positions from which the last moves of a game between two computers were made.
-fn endgame(seed: Int, length: Size) -> List<Game> {
+fn endgame(seed: Int, players: Level, length: Size) -> List<Game> {
   var game = Game.new(layout.from_seed(seed)), computer = Computer.new(seed)
   var positions = List<Game>()
   while game.winner() is none {
     positions.push(game)
-    game.play(computer.choose(game, :easy))
+    game.play(computer.choose(game, players))
     computer.remember(game)
   }
 
   copy positions.last_items(length)
 }
 
-// As far as the level looks ahead, no listed move wins sooner than its choice, or loses later.
-fn check_endgame(seed: Int, level: Level) {
+// As far as the level looks ahead, no fair move wins sooner than its choice, or loses later.
+fn check_endgame(seed: Int, level: Level, players: Level = :easy) {
   var rng = random.new(seed)
-  for game in endgame(seed, level.moves_ahead + 2) {
-    options = moves.legal(game).map(move => after(game, move))
+  for game in endgame(seed, players, level.moves_ahead + 2) {
+    options = options_in(game)
     var computer = Computer.new(seed)
     for option in options {
       for _ in 0..[0, 1, 2, 50][rng.below(4)] { computer.remember(option) }
@@ -133,6 +156,12 @@ test "whatever it has seen, it wins as soon and loses as late as it can" (seed: 
 test "so does the hard level, on five sites" {
   set_time_limit(120s)
   check_endgame(each(0..5), :hard)
+}
+
+// Easy players seldom reach an endgame in which doubling back matters.
+test "and in the endgames of better players" {
+  set_time_limit(120s)
+  check_endgame(each(0..20), each(Level.normal, Level.hard), players: :normal)
 }
 
 fn plain_minimax(game: Game, side: Side, depth: Int) -> Int {
