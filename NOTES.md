@@ -18,6 +18,7 @@
 13. When nothing is waiting, `redo` changes nothing.
 14. A kept file that something else has changed is left alone.
 15. After a correction, the computer's replies are those that I'd get by playing straight through.
+16. As far as it looks, the computer wins as soon and loses as late as any fair moves allow.
 
 ## Other rules
 - A barrow takes up to 6 bricks, and is only loaded in the yard. It's tipped out when it stops at the
@@ -25,7 +26,7 @@
 - One turn wheels a barrow any distance, but it has to end somewhere new. If only the destination is
   typed, it takes a shortest route that bears the load.
 - A route is typed with spaces or hyphens, and may double back. `wheel a-d-a 3` stops at a with a-d
-  in use. The computer only takes shortest routes.
+  in use. `moves` lists only one shortest route to each spot.
 - A support holds one barrow, which blocks the way. The yard and the wall hold both.
 - A builder carries one plank, and lays it only across a gap beside them. If `lift` names no length,
   it takes the longest plank there.
@@ -38,10 +39,14 @@
 - The planks are two short, three medium and two long. Five start on the site, none of them touching
   the wall, and two on the rack. Each of the three columns of gaps has one of each length.
 - The computer looks 2, 4 or 6 moves ahead, by its level, and a hint is the hardest level's move.
-- As far as it looks, the computer wins as soon as it can and loses as late as it can. So it stops
-  the same winning threat as often as you make it.
-- Otherwise it avoids a position like one that it has seen, so that it doesn't stall by stealing the
-  same plank for ever, or by carrying about one that it can't lay.
+- The computer chooses as if both builders kept to the listed routes. That choice stands unless, with
+  every fair route counted for both, another move wins sooner or loses later.
+- A route of its own that isn't listed is a shortest one that ends over the span that it wants in use.
+  A hint spells out such a route, and no other.
+- A reply or a hint takes under two seconds, and a game between two computers always finishes.
+- The computer stops the same winning threat as often as you make it. Otherwise it avoids a position
+  like one that it has seen, so that it doesn't stall by stealing the same plank for ever, or by
+  carrying about one that it can't lay.
 - The same seed, players and moves give the same game. Nothing is saved without `save` or `--resume`.
 - `undo` takes back the latest move of a builder whom a person now plays, and every move since.
   Those moves wait, and aren't saved.

@@ -16,7 +16,9 @@ can be carried off. You can always wade home, at a cost of three turns.
     tmp/main --resume game.txt          # carry on with a saved game
 
 Either builder can be `human`, `easy`, `normal` or `hard`, and Ruby goes first. In the game, type
-`rules` for the rules, `help` for the commands, `moves` for your choices, or `hint`.
+`rules` for the rules, `help` for the commands, `moves` for your choices, or `hint`. To win sooner or
+lose later, the computer or a hint may take a route that `moves` doesn't list, as in
+`Try: wheel yard-b-e-wall-e 3`, which doubles back to leave e-wall in use.
 
 With `tmp/main --seed 1`, typing `wheel f 3` gives:
 
@@ -147,8 +149,8 @@ or what's written in a record, or of how the main loop passes your lines to the 
   is made, and the reason that's given for a refusal.
 - That `wheel` finds a shortest route if there is one, and that no lift, lay or destination is
   missed when moves are listed. These and the rules are compared with a separate model, over random
-  games and over whole games to the win. `moves`, hints and the computer use only that one route,
-  though another that you spell out may leave a different span in use.
+  games and over whole games to the win. `moves` shows only that one route, though another that you
+  spell out may leave a different span in use.
 - That a record reads back as the very game that was written, which records are refused and at what
   line, that 10,000 moves resume within a second, and that a resumed game has no moves waiting.
 - That the computer plays the same after an undo, a correction or a resume. Its choices and hints
@@ -158,7 +160,9 @@ or what's written in a record, or of how the main loop passes your lines to the 
 - That a kill, a power cut or a failing disk leaves a whole record, and that a suspended game
   doesn't freeze another. These are tried in a simulation.
 - All that's printed, including that the map shows every plank and brick, and the exit codes.
-- That the computer takes a win and puts off a loss, as far as it looks, whatever it has seen before.
+- That the computer and hints win as soon and lose as late as any fair moves allow, as far as they
+  look and whatever they've seen before. Endgames are compared with a separate solver, which tries
+  every route for both builders.
 - That the computer delivers, steals and finishes its games. It's played against itself, and against
   five rivals who only steal, hoard or block (src/rivals.tests). The easy level is tried on
   generated sites, normal on ten and hard on one. A cleverer rival might still hold it off for ever.

@@ -1,6 +1,7 @@
 // The computer's player. It looks a few moves ahead, and judges what it finds by the planner's
 // estimates for both builders, so it steals a plank when that sets its rival back enough.
 import random
+import ./endgame
 import ./game { Builder, Game, Move }
 import ./moves
 import ./planner
@@ -55,10 +56,19 @@ pub fn Computer.choose(self, game: Game, level: Level) -> Move {
   require game.winner() is none
   claim game.refusal(result) is none
 
+  // The estimates are too slow to work out for every route, so they only look at the listed ones.
+  // Their choice stands unless, with every route counted, another wins sooner or loses later.
+  favorite = @favorite(game, level, moves.legal(game))
+  better = endgame.better_moves(game, favorite, level.moves_ahead)
+  if better.is_empty() { favorite } else { @favorite(game, level, better) }
+}
+
+fn Computer.favorite(self, game: Game, level: Level, take candidates: List<Move>) -> Move {
+  claim result == :wade or (old candidates).has(result)
+
   // Ties are broken by the seed and the turn alone, so asking for a hint doesn't change the game.
   side = game.mover()
   var rng = random.stream(@seed, game.builder(side).turns_spent)
-  var candidates = moves.legal(game)
   rng.shuffle(edit candidates)
 
   var best: Move = :wade, best_score = Int.min_value()

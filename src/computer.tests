@@ -114,6 +114,11 @@ fn can_force_win(game: Game, side: Side, moves_left: Int) -> Bool {
   }
 }
 
+// For each builder, the fewest moves below `limit` in which they can force a win.
+fn first_wins(game: Game, limit: Int) -> List<Int?> {
+  Side.all.map(side => List.filled_by(limit, i => i).find_where(n => can_force_win(game, side, n)))
+}
+
 // The positions from which the last moves of a game between two computers were made.
 fn endgame(seed: Int, players: Level, length: Size) -> List<Game> {
   var game = Game.new(layout.from_seed(seed)), computer = Computer.new(seed)
@@ -127,7 +132,8 @@ fn endgame(seed: Int, players: Level, length: Size) -> List<Game> {
   copy positions.last_items(length)
 }
 
-// As far as the level looks ahead, no fair move wins sooner than its choice, or loses later.
+// As far as the level looks ahead, no fair move wins sooner than its choice, or loses later. The
+// choice is the one that it would make over the listed routes alone, if that's as good.
 fn check_endgame(seed: Int, level: Level, players: Level = :easy) {
   var rng = random.new(seed)
   for game in endgame(seed, players, level.moves_ahead + 2) {
@@ -145,6 +151,10 @@ fn check_endgame(seed: Int, level: Level, players: Level = :easy) {
       expect can_force_win(chosen, rival, depth)
         == options.all(option => can_force_win(option, rival, depth))
     }
+
+    favorite = after(game, computer.favorite(game, level, moves.legal(game)))
+    expect chosen == favorite
+      or first_wins(chosen, level.moves_ahead) != first_wins(favorite, level.moves_ahead)
   }
 }
 

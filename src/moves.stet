@@ -43,3 +43,23 @@ pub fn legal(game: Game) -> List<Move> {
   moves.retain(move => game.refusal(move) is none)
   moves
 }
+
+// Lists a move for every position that the mover can reach. Routes to one spot differ only in the
+// span that they leave in use, so after the `legal` moves come the shortest routes that end over
+// each other span.
+pub fn with_every_ending(game: Game) -> List<Move> {
+  claim every move in result { game.refusal(move) is none }
+
+  listed = legal(game)
+  var unlisted = List<Move>()
+  for move in listed {
+    :wheel(route, bricks) = move else continue
+    for gap in Gap.all {
+      to = gap.across_from(destination(route)) else continue
+      longer: Move = :wheel(route + [to], bricks)
+      if game.refusal(longer) is none and not listed.has(longer) { unlisted.push(longer) }
+    }
+  }
+
+  listed + unlisted
+}

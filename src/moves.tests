@@ -1,4 +1,4 @@
-import ./fixtures { game_after, lift, road }
+import ./fixtures { game_after, lift, random_game, road }
 
 test "a heavier load has fewer places to go" {
   game = game_after(road, [])
@@ -19,3 +19,44 @@ test "a builder with too great a load can go back, lift or wade" {
 }
 
 test "planks that are alike make one move" { expect legal(game_after([], [])).size == 4 }
+
+test "a route that isn't listed may double back, or go the long way round" {
+  game = game_after([(:yard_a, :short), (:a_b, :short), (:yard_b, :medium)], [])
+  found = with_every_ending(game).filter(move => move is :wheel(_, 3 | 4))
+  expect found.filter(move => not legal(game).has(move))
+    == [:wheel([:yard, :a, :b, :a], 4), :wheel([:yard, :a, :b], 3), :wheel([:yard, :b, :a], 3)]
+}
+
+// Every way to wheel these bricks over at most eight gaps, which is enough to visit each spot and
+// go one further.
+fn walks(game: Game, bricks: Int, route: List<Spot>) -> List<List<Spot>> {
+  var found: List<List<Spot>> = [route]
+  if route.size > 8 { return found }
+
+  for to in Spot.all {
+    if game.step_refusal(destination(route), to, bricks) is none {
+      found += walks(game, bricks, route + [to])
+    }
+  }
+
+  found
+}
+
+test "for any fair route, one that's no longer is found with the same ending" (
+  seed: Int,
+  turns: u8,
+) {
+  game = random_game(seed, turns)
+  found = with_every_ending(game)
+  for bricks in 0..=6 {
+    for route in walks(game, bricks, [game.builder(game.mover()).spot]) {
+      if game.refusal(:wheel(route, bricks)) is not none { continue }
+      expect found.count(move => {
+        move is :wheel(way, load)
+          and load == bricks
+          and way.last_items(2) == route.last_items(2)
+          and way.size <= route.size
+      }) == 1
+    }
+  }
+}

@@ -116,6 +116,11 @@ pub fn write(move: Move) -> Text {
   }
 }
 
+// Spells a route out only if `parse` would find another.
+pub fn write_briefly(game: Game, move: Move) -> Text {
+  if moves.legal(game).has(move) { write(move) } else { write_in_full(move) }
+}
+
 // This spells a route out, since another to the same spot may leave a different span in use.
 pub fn write_in_full(move: Move) -> Text {
   if move is :wheel(route, bricks) { "wheel {route_name(route)} {bricks}" } else { write(move) }

@@ -5,6 +5,15 @@ test "every legal move reads back as it's written" (seed: Int, turns: u8) {
   for move in moves.legal(game) { expect parse(game, write(move)) == move }
 }
 
+test "so does a hint's, which only has a route if it isn't listed" (seed: Int, turns: u8) {
+  game = random_game(seed, turns)
+  for move in moves.with_every_ending(game) {
+    expect parse(game, write_briefly(game, move)) == move
+  }
+
+  for move in moves.legal(game) { expect write_briefly(game, move) == write(move) }
+}
+
 test "a gap can be spelled in several ways" {
   spelling = each("yard-a", "a-yard", "yard  a", "y-a", "ya", "ay")
   expect parse(game_after(road, []), "lay {spelling}") == :lay(:yard_a)

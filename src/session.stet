@@ -139,7 +139,7 @@ pub fn Session.respond(edit self, line: Str) -> Text? {
     _ if @is_won() => narration.explain(:game_over)
     "redo" => @redo()
     "moves" => narration.list_moves(@game())
-    "hint" => "Try: {notation.write(@choose(:hard))}"
+    "hint" => "Try: {notation.write_briefly(@game(), @choose(:hard))}"
     else => {
       move = notation.parse(@game(), command) catch mistake { return mistake.message }
       replaced = @next_waiting()
