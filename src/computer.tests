@@ -40,6 +40,26 @@ test "it avoids a position that it has seen" {
   expect computer.choose(game, :normal) != favorite
 }
 
+// The one way out of a standoff may look just like a move that leads back into it.
+test "if it has seen them all many times, it tries each move in turn" (seed: Int, turns: u8) {
+  set_time_limit(120s)
+  game = random_game(seed, turns % 32)
+  if Side.all.any(side => game.builder(side).stack >= 6) { return }  // A win may be in sight.
+
+  options = moves.legal(game).map(move => after(game, move))
+  var computer = Computer.new(seed), tried = List<Game>()
+  for option in options {
+    for _ in 0..50 { computer.remember(option) }
+  }
+
+  for _ in options {
+    chosen = after(game, computer.choose(game, :easy))
+    expect not tried.has(chosen)
+    tried.push(chosen)
+    computer.remember(chosen)
+  }
+}
+
 // The computer sees each position on the way, as it does in a session.
 fn replay(seed: Int, typed: Str) -> (Game, Computer) {
   var game = Game.new(layout.from_seed(seed)), computer = Computer.new(seed)
