@@ -1,5 +1,12 @@
 # Notes
 
+## Open questions
+- Two computers can reach a standoff, which the moves that they'd choose as before never leave. Should
+  the game finish, or should those choices stay? It finishes: once a position has come up ten times,
+  the computer tries its other moves that are just as good.
+- What if every way out of a standoff lost? Rule 16 is kept, so that game would go on for ever. None
+  has been found. Ending it would take a draw, or a computer that gives in.
+
 ## Rules that must always hold
 1. My barrow never crosses a span that can't bear its load, or a gap with no plank.
 2. Nobody takes a plank from the span that I'm using.
@@ -43,10 +50,11 @@
   every fair route counted for both, another move wins sooner or loses later.
 - A route of its own that isn't listed is a shortest one that ends over the span that it wants in use.
   A hint spells out such a route, and no other.
-- A reply or a hint takes under two seconds, and a game between two computers always finishes.
+- A reply or a hint takes under two seconds.
 - The computer stops the same winning threat as often as you make it. Otherwise it avoids a position
   like one that it has seen, so that it doesn't stall by stealing the same plank for ever, or by
-  carrying about one that it can't lay.
+  carrying about one that it can't lay. After ten like positions, it tells them apart by their planks'
+  lengths and the spans in use too, so that it can find the way out of a standoff.
 - The same seed, players and moves give the same game. Nothing is saved without `save` or `--resume`.
 - `undo` takes back the latest move of a builder whom a person now plays, and every move since.
   Those moves wait, and aren't saved.

@@ -165,7 +165,8 @@ or what's written in a record, or of how the main loop passes your lines to the 
   every route for both builders.
 - That the computer delivers, steals and finishes its games. It's played against itself, and against
   five rivals who only steal, hoard or block (src/rivals.tests). The easy level is tried on
-  generated sites, normal on ten and hard on one. A cleverer rival might still hold it off for ever.
+  generated sites, normal on ten and hard on one. A cleverer rival might still hold it off for ever,
+  and so might a standoff in which every way out loses.
 
 Apart from checking and making a move, it isn't proved that the program can't crash, or that the
 computer's search ends. Indexes and sums that the compiler couldn't prove safe are checked as it

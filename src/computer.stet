@@ -6,7 +6,7 @@ import ./game { Builder, Game, Move }
 import ./moves
 import ./planner
 import ./site { Gap, Length }
-import ./timber { Side }
+import ./timber { Plank, Side, plank_count }
 
 pub table Level | moves_ahead: Int {
   easy          | 2
@@ -44,13 +44,44 @@ fn Position.of(game: Game) -> Position {
   }
 }
 
+// All that the rules depend on. Turns only matter by how far one builder is ahead.
+data ExactPosition { planks: [Plank; plank_count], ruby: Builder, otto: Builder, lead: Int }
+
+fn ExactPosition.of(game: Game) -> ExactPosition {
+  ExactPosition {
+    planks: game.timber.planks,
+    ruby: Builder { ..game.ruby, turns_spent: 0 },
+    otto: Builder { ..game.otto, turns_spent: 0 },
+    lead: game.ruby.turns_spent - game.otto.turns_spent,
+  }
+}
+
+// A position only comes up this often in a standoff, where the moves that avoid it lose.
+const standoff_repeats = 10
+
 // It steers clear of positions that it has seen, unless the game is at stake. Otherwise it could
 // take the same plank for ever, and never build.
-pub type Computer { seed: Int, times_seen: Map<Position, Int> = Map() }
+pub type Computer {
+  seed: Int,
+  times_seen: Map<Position, Int> = Map(),
+  times_seen_exactly: Map<ExactPosition, Int> = Map(),
+}
 
 pub fn Computer.new(seed: Int) -> Computer { Computer { seed } }
 
-pub fn Computer.remember(edit self, game: Game) { @times_seen.increment(Position.of(game)) }
+pub fn Computer.remember(edit self, game: Game) {
+  @times_seen.increment(Position.of(game))
+  @times_seen_exactly.increment(ExactPosition.of(game))
+}
+
+// The way out of a standoff may differ from a repeat only by a plank's length or a span in use, so
+// there it tells such positions apart.
+fn Computer.repeats(self, game: Game) -> Int {
+  alike = @times_seen.get(Position.of(game)) else 0
+  if alike < standoff_repeats { return alike }
+
+  standoff_repeats + (@times_seen_exactly.get(ExactPosition.of(game)) else 0)
+}
 
 pub fn Computer.choose(self, game: Game, level: Level) -> Move {
   require game.winner() is none
@@ -76,7 +107,7 @@ fn Computer.favorite(self, game: Game, level: Level, take candidates: List<Move>
     next = after(game, move)
 
     // Charging for the work that's left now stops it from putting a good move off until later.
-    penalty = finish_time(next, side) + repeat_penalty * (@times_seen.get(Position.of(next)) else 0)
+    penalty = finish_time(next, side) + repeat_penalty * @repeats(next)
     outlook = search(next, side, level.moves_ahead - 1, best_score + penalty, Int.max_value())
     if outlook - penalty > best_score {
       best = move
