@@ -162,7 +162,8 @@ or what's written in a record, or of how the main loop passes your lines to the 
 - All that's printed, including that the map shows every plank and brick, and the exit codes.
 - That the computer and hints win as soon and lose as late as any fair moves allow, as far as they
   look and whatever they've seen before. Endgames are compared with a separate solver, which tries
-  every route for both builders.
+  every route for both builders. That a hint takes under two seconds is tried at every move of one
+  game.
 - That the computer delivers, steals and finishes its games. It's played against itself, and against
   five rivals who only steal, hoard or block (src/rivals.tests). The easy level is tried on
   generated sites, normal on ten and hard on one. A cleverer rival might still hold it off for ever,
