@@ -1,9 +1,7 @@
-import ./fixtures { game_after, random_game, road }
+import ./fixtures { as_record, game_after, random_game, road, way_out }
 import ./layout
-import ./notation
+import ./record
 import ./site { Spot }
-
-const way_out: List<Spot> = [:yard, :a, :d, :e, :wall]
 
 // Both builders are in the yard with three bricks to go, and the road is whole.
 fn last_trip() -> Game {
@@ -60,19 +58,14 @@ test "if it has seen them all many times, it tries each move in turn" (seed: Int
   }
 }
 
-// The computer sees each position on the way, as it does in a session.
-fn replay(seed: Int, typed: Str) -> (Game, Computer) {
-  var game = Game.new(layout.from_seed(seed)), computer = Computer.new(seed)
-  for line in typed.split(',') {
-    game.play(notation.parse(game, line))
-    computer.remember(game)
-  }
-
-  (game, computer)
+fn choice_after(lines: Str, level: Level) -> Move {
+  session = record.read(as_record(lines))
+  session.history.computer(session.seed).choose(session.history.game, level)
 }
 
-// On site 8, this leaves Ruby one move from winning, unless Otto stands in her way.
+// This leaves Ruby one move from winning, unless Otto stands in her way.
 const ruby_threatens = """
+  planks record, seed 8, ruby human, otto human,
   lift ya long, lift rack medium, wheel f 3, wheel b 3, lay fw, wheel e 3, wheel w 3, wheel w 3,
   wheel y 0, wheel y 0, wheel w 3, wheel w 3, wheel y 0, wheel y 0, wheel w 3, wheel w 3,
   wheel y 0, wheel b 0, lift rack medium, lay yb, lay yc, wheel f 0, lift yb short, lift cf short,
@@ -81,12 +74,12 @@ const ruby_threatens = """
   """
 
 test "it stops a winning delivery, even by a move that looks like a repeat" {
-  (game, computer) = replay(8, ruby_threatens)
-  expect computer.choose(game, each(Level.all)) == :wheel([:b, :yard, :c, :f], 0)
+  expect choice_after(ruby_threatens, each(Level.all)) == :wheel([:b, :yard, :c, :f], 0)
 }
 
-// On site 95, this leaves Ruby a win that Otto can't stop, if she lays b-c.
+// This leaves Ruby a win that Otto can't stop, if she lays b-c.
 const ruby_can_force = """
+  planks record, seed 95, ruby human, otto human,
   lift ef medium, lift ab long, lay yc, wheel c 6, lift rack long, lay cf, lay yb, lift yc medium,
   lift yb long, wheel f 6, lay yc, lay fw, wheel c 6, lift cf long, lift bc short, lay fw, lay cf,
   wheel w 6, wheel w 6, wheel y 0, wheel c 0, lift rack medium, lift cf short, lay ya, lay cf,
@@ -96,8 +89,7 @@ const ruby_can_force = """
   """
 
 test "it takes a sure win, even by a move that looks like a repeat" {
-  (game, computer) = replay(95, ruby_can_force)
-  expect computer.choose(game, each(Level.normal, Level.hard)) == :lay(:b_c)
+  expect choice_after(ruby_can_force, each(Level.normal, Level.hard)) == :lay(:b_c)
 }
 
 // Every position that a fair move leads to. Routes are grown a step at a time, and may double back,

@@ -1,8 +1,7 @@
 // The owner's examples of undo, redo, history, saving and resuming, through the real main.
 import server/scenarios { read_file, run_command, write_file }
-import ./main
-
-fn with_program(scene: fn()) { scenarios.run(main.main, autostart: false, scene) }
+import ./fixtures { as_record }
+import ./program { with_program }
 
 // What's printed after the welcome. Of each map, this keeps only the lines below the drawing.
 fn transcript(arguments: Str, input: Str, seed: Int = 1) -> Text {
@@ -224,8 +223,6 @@ const won = """
   wheel wall-d-a-yard 0, lift d-wall medium, wheel yard-a-d 2, lay yard-c, lift a-d long,
   lift yard-b medium, lay d-wall, wheel yard-a 2, wheel d-wall 2
   """
-
-fn as_record(lines: Str) -> Text { lines.split(',').map(line => "{line.trim()}\n").join("") }
 
 const won_record: Text = as_record(won)
 

@@ -9,7 +9,7 @@ import random
 import ./game { Game, Move }
 import ./layout
 import ./moves
-import ./site { Gap, Length }
+import ./site { Gap, Length, Spot }
 import ./timber { Plank, Timber }
 
 pub fn timber_with(laid: [(Gap, Length)]) -> Timber {
@@ -51,6 +51,14 @@ pub const road: List<(Gap, Length)> = [
   (:e_wall, :short),
   (:yard_b, :medium),
 ]
+
+pub const way_out: List<Spot> = [:yard, :a, :d, :e, :wall]
+
+// The record of a new game with the default players.
+pub const opening = "planks record\nseed 1\nruby human\notto normal\n"
+
+// A record is shorter to write in a test with commas between its lines.
+pub fn as_record(lines: Str) -> Text { lines.split(',').map(line => "{line.trim()}\n").join("") }
 
 pub fn random_game(seed: Int, turns: Int) -> Game {
   var game = Game.new(layout.from_seed(seed)), rng = random.new(seed)

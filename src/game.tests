@@ -1,4 +1,4 @@
-import ./fixtures { game_after, lift, lift_from_rack, road }
+import ./fixtures { game_after, lift, lift_from_rack, road, way_out }
 
 test "the builders take turns, and Ruby starts" {
   expect game_after([], []).mover() == :ruby
@@ -58,8 +58,6 @@ test "a span that both builders use can't be lifted from" {
     game_after([], [lift_from_rack(:short), lift_from_rack(:long), :lay(:yard_a), :lay(:yard_a)])
   expect game.refusal(lift(:short, :yard_a)) == :in_use
 }
-
-const way_out: List<Spot> = [:yard, :a, :d, :e, :wall]
 
 test "one turn takes a load along a whole road, and stacks it" {
   game = game_after(road, [:wheel(way_out, 3)])

@@ -4,8 +4,8 @@ import tasks
 import server/scenarios {
   CommandResult, HostProcess, becomes_true, read_file, run_command, start_command, write_file,
 }
-
-fn with_program(scene: fn()) { scenarios.run(main, autostart: false, scene) }
+import ./fixtures { opening }
+import ./program { with_program }
 
 test "the game stops at quit, or at the end of the input" with scenarios {
   with_program(() => {
@@ -88,8 +88,6 @@ test "two computers stop at the result" with scenarios {
     expect watched.stdout.lines().last() is some(line) and line.contains(" wins, by ")
   })
 }
-
-const opening = "planks record\nseed 1\nruby human\notto normal\n"
 
 test "the file is up to date whenever a move, an undo or a redo has been told" with scenarios {
   with_program(() => {

@@ -1,9 +1,8 @@
 import random
+import ./fixtures { opening }
 import ./game { Move }
 import ./moves
 import ./site { Spot }
-
-const opening = "planks record\nseed 1\nruby human\notto normal\n"
 
 // Some of its routes take a step more than the shortest, and so may double back.
 fn random_history(seed: Int, turns: Int) -> History {
