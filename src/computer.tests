@@ -1,5 +1,4 @@
-import ./fixtures { as_record, game_after, random_game, road, way_out }
-import ./layout
+import ./fixtures { as_record, computer_game, game_after, random_game, road, way_out }
 import ./record
 import ./site { Spot }
 
@@ -132,23 +131,15 @@ fn first_wins(game: Game, limit: Int) -> List<Int?> {
 }
 
 // The positions from which the last moves of a game between two computers were made.
-fn endgame(seed: Int, players: Level, length: Size) -> List<Game> {
-  var game = Game.new(layout.from_seed(seed)), computer = Computer.new(seed)
-  var positions = List<Game>()
-  while game.winner() is none {
-    positions.push(game)
-    game.play(computer.choose(game, players))
-    computer.remember(game)
-  }
-
-  copy positions.last_items(length)
+fn last_positions(seed: Int, players: Level, count: Size) -> List<Game> {
+  computer_game(seed, players, players).steps.last_items(count).map(step => step.before)
 }
 
 // As far as the level looks ahead, no fair move wins sooner than its choice, or loses later. The
 // choice is the one that it would make over the listed routes alone, if that's as good.
 fn check_endgame(seed: Int, level: Level, players: Level = :easy) {
   var rng = random.new(seed)
-  for game in endgame(seed, players, level.moves_ahead + 2) {
+  for game in last_positions(seed, players, level.moves_ahead + 2) {
     options = options_in(game)
     var computer = Computer.new(seed)
     for option in options {
@@ -199,14 +190,7 @@ test "pruning doesn't change a score" (seed: Int, turns: u8, side: Side) {
 }
 
 fn winner_of(seed: Int, ruby: Level, otto: Level, move_limit: Int = 300) -> Side? {
-  var game = Game.new(layout.from_seed(seed)), computer = Computer.new(seed)
-  for _ in 0..move_limit {
-    if game.winner() is not none { break }
-    game.play(computer.choose(game, if game.mover() == :ruby { ruby } else { otto }))
-    computer.remember(game)
-  }
-
-  game.winner()
+  computer_game(seed, ruby, otto, move_limit).game.winner()
 }
 
 test "games end, and normal mostly beats easy from either side" {

@@ -6,7 +6,9 @@
 //          |      M       S      |
 //          '--L-- c --S-- f --M--'
 import random
+import ./computer { Computer, Level }
 import ./game { Game, Move }
+import ./history { History }
 import ./layout
 import ./moves
 import ./site { Gap, Length, Spot }
@@ -60,12 +62,34 @@ pub const opening = "planks record\nseed 1\nruby human\notto normal\n"
 // A record is shorter to write in a test with commas between its lines.
 pub fn as_record(lines: Str) -> Text { lines.split(',').map(line => "{line.trim()}\n").join("") }
 
-pub fn random_game(seed: Int, turns: Int) -> Game {
-  var game = Game.new(layout.from_seed(seed)), rng = random.new(seed)
-  for _ in 0..turns {
-    move = rng.choice(moves.legal(game)) else break
-    game.play(move)
+// Plays on the seed's site until someone wins, or `next_move` returns none. The computer that it's
+// given has seen each position on the way, as in a session.
+pub fn play_out(seed: Int, next_move: fn(History, Computer) -> Move?) -> History {
+  var history = History.new(Game.new(layout.from_seed(seed))), computer = Computer.new(seed)
+  while history.game.winner() is none and next_move(history, computer) is some(move) {
+    history.play(move)
+    computer.remember(history.game)
   }
 
-  game
+  history
 }
+
+pub fn computer_game(seed: Int, ruby: Level, otto: Level, move_limit: Int? = none) -> History {
+  play_out(seed, (history, computer) => {
+    if history.steps.size == move_limit { return none }
+    computer.choose(history.game, if history.game.mover() == :ruby { ruby } else { otto })
+  })
+}
+
+// Each move is drawn from those that `options` gives.
+pub fn random_history(seed: Int, turns: Int, options: fn(Game) -> List<Move>) -> History {
+  var history = History.new(Game.new(layout.from_seed(seed))), rng = random.new(seed)
+  for _ in 0..turns {
+    move = rng.choice(options(history.game)) else break
+    history.play(move)
+  }
+
+  history
+}
+
+pub fn random_game(seed: Int, turns: Int) -> Game { random_history(seed, turns, moves.legal).game }

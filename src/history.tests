@@ -1,5 +1,4 @@
-import random
-import ./fixtures { game_after, lift, lift_from_rack, road }
+import ./fixtures { game_after, lift, lift_from_rack, random_history, road }
 import ./layout
 import ./moves
 
@@ -7,12 +6,11 @@ test "it has every position, and a computer that has seen each one but the first
   seed: Int,
   turns: u8,
 ) {
-  var game = Game.new(layout.from_seed(seed)), rng = random.new(seed)
-  var history = History.new(game), watcher = Computer.new(seed), games: List<Game> = [game]
-  for _ in 0..turns {
-    move = rng.choice(moves.legal(game)) else break
-    history.play(move)
-    game.play(move)
+  history = random_history(seed, turns, moves.legal)
+  var game = Game.new(layout.from_seed(seed))
+  var watcher = Computer.new(seed), games: List<Game> = [game]
+  for step in history.steps {
+    game.play(step.move)
     watcher.remember(game)
     games.push(game)
   }

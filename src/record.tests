@@ -1,30 +1,13 @@
-import random
-import ./fixtures { opening }
-import ./game { Move }
+import ./fixtures { opening, random_history }
 import ./moves
-import ./site { Spot }
 
 // Some of its routes take a step more than the shortest, and so may double back.
-fn random_history(seed: Int, turns: Int) -> History {
-  var history = History.new(Game.new(layout.from_seed(seed))), rng = random.new(seed)
-  for _ in 0..turns {
-    move = rng.choice(moves.legal(history.game)) else break
-    if move is :wheel(route, bricks) {
-      longer: Move = :wheel(route + [Spot.all[rng.below(Spot.all.size)]], bricks)
-      if history.game.refusal(longer) is none {
-        history.play(longer)
-        continue
-      }
-    }
-
-    history.play(move)
-  }
-
-  history
+fn random_session(seed: Int, turns: Int, ruby: Player, otto: Player) -> Session {
+  Session.resume(random_history(seed, turns, moves.with_every_ending), ruby, otto, seed)
 }
 
 test "any session reads back exactly as it was" (seed: Int, turns: u8, ruby: Player, otto: Player) {
-  session = Session.resume(random_history(seed, turns), ruby, otto, seed)
+  session = random_session(seed, turns, ruby, otto)
   expect read(write(session)) == session
 }
 
@@ -88,7 +71,7 @@ test "a damaged record is refused at the damage or after it, or else is a record
   place: u8,
   damage: Text?,
 ) {
-  written = write(Session.resume(random_history(seed, turns), :human, :human, seed))
+  written = write(random_session(seed, turns, :human, :human))
   var lines = written.lines().map(line => Text(line))
   at = Int(place) % lines.size
   if damage is some(text) { lines[at] += text } else { _ = lines.remove(at) }

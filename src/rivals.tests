@@ -1,9 +1,9 @@
 // Rivals who only try to keep the computer from winning. They never load a brick, so a game against
 // one only ends if the computer finishes its stack.
 import random
-import ./computer { Computer, Level, after }
+import ./computer { Level, after }
+import ./fixtures { play_out }
 import ./game { Builder, Game, Move }
-import ./layout
 import ./moves
 import ./planner
 import ./timber { Side }
@@ -45,15 +45,14 @@ fn Rival.choose(self, game: Game, edit rng: random.Rng) -> Move {
 const turn_limit = 1000
 
 fn beats(rival: Rival, level: Level, side: Side, seed: Int) -> Bool {
-  var game = Game.new(layout.from_seed(seed)), computer = Computer.new(seed), rng = random.new(seed)
-  while game.winner() is none and game.builder(side).turns_spent < turn_limit {
-    game.play(
-      if game.mover() == side { computer.choose(game, level) } else { rival.choose(game, edit rng) }
-    )
-    computer.remember(game)
-  }
+  var rng = random.new(seed)
+  played = play_out(seed, (history, computer) => {
+    game = history.game
+    if game.builder(side).turns_spent >= turn_limit { return none }
+    if game.mover() == side { computer.choose(game, level) } else { rival.choose(game, edit rng) }
+  })
 
-  game.winner() == side
+  played.game.winner() == side
 }
 
 // In each of these it once wheeled a plank to and fro for ever, with nowhere to lay it.
