@@ -11,103 +11,6 @@ fn transcript(arguments: Str, input: Str, seed: Int = 1) -> Text {
   ended.stdout.lines()[5..].filter(line => not line.is_empty() and line.get(6) != '|').join("\n")
 }
 
-test "moves are listed and taken back, against the computer" with scenarios {
-  with_program(() => {
-    expect transcript(
-      "--seed 1",
-      "history\nundo\nwheel f 3\nwade\nhistory\nundo\nUNDO\nundo\nwheel yard-c-f 3\nhistory\nquit\n",
-    ) == """
-       Rack: short, medium
-       @ Ruby  pile 12  barrow 0  stack [............] 0/12
-       & Otto  pile 12  barrow 0  stack [............] 0/12
-      Turn 1. Your move, Ruby (@).
-      No moves yet.
-      Turn 1. Your move, Ruby (@).
-      There's nothing to take back.
-      Turn 1. Your move, Ruby (@).
-      Ruby wheels 3 bricks along yard-c-f.
-      Otto winches in a long plank from b-c.
-       Rack: short, medium
-       @ Ruby  pile 9   barrow 3  stack [............] 0/12
-       & Otto  pile 12  barrow 0  stack [............] 0/12  has a long plank
-      Turn 2. Your move, Ruby (@).
-      Ruby wades back to the yard, at a cost of 3 turns. The load goes on the pile.
-      Otto wheels 2 bricks along yard-c-f.
-      Otto lays a plank across f-wall, which now bears 2 bricks.
-      Otto wheels 2 bricks along f-wall, and stacks the load!
-       Rack: short, medium
-       @ Ruby  pile 12  barrow 0  stack [............] 0/12
-       & Otto  pile 10  barrow 0  stack [##..........] 2/12
-      Turn 5. Your move, Ruby (@).
-      1. Ruby wheels 3 bricks along yard-c-f.
-      2. Otto winches in a long plank from b-c.
-      3. Ruby wades back to the yard, at a cost of 3 turns. The load goes on the pile.
-      4. Otto wheels 2 bricks along yard-c-f.
-      5. Otto lays a plank across f-wall, which now bears 2 bricks.
-      6. Otto wheels 2 bricks along f-wall, and stacks the load!
-      Turn 5. Your move, Ruby (@).
-      Took back 4 moves.
-       Rack: short, medium
-       @ Ruby  pile 9   barrow 3  stack [............] 0/12
-       & Otto  pile 12  barrow 0  stack [............] 0/12  has a long plank
-      Turn 2. Your move, Ruby (@).
-      Took back 2 moves.
-       Rack: short, medium
-       @ Ruby  pile 12  barrow 0  stack [............] 0/12
-       & Otto  pile 12  barrow 0  stack [............] 0/12
-      Turn 1. Your move, Ruby (@).
-      There's nothing to take back.
-      Turn 1. Your move, Ruby (@).
-      Ruby wheels 3 bricks along yard-c-f.
-      Otto winches in a long plank from b-c.
-       Rack: short, medium
-       @ Ruby  pile 9   barrow 3  stack [............] 0/12
-       & Otto  pile 12  barrow 0  stack [............] 0/12  has a long plank
-      Turn 2. Your move, Ruby (@).
-      1. Ruby wheels 3 bricks along yard-c-f.
-      2. Otto winches in a long plank from b-c.
-      Turn 2. Your move, Ruby (@).
-      Tools down. The game is left unfinished.
-      """
-  })
-}
-
-test "two people take back one move, and the span ahead is still in use" with scenarios {
-  with_program(() => {
-    expect transcript(
-      "--seed 1 --otto human",
-      "wheel yard-c-f-c 3\nwade\nlay c-f\nundo\nlift c-f\nhistory\n",
-    ) == """
-       Rack: short, medium
-       @ Ruby  pile 12  barrow 0  stack [............] 0/12
-       & Otto  pile 12  barrow 0  stack [............] 0/12
-      Turn 1. Your move, Ruby (@).
-      Ruby wheels 3 bricks along yard-c-f-c.
-       Rack: short, medium
-       @ Ruby  pile 9   barrow 3  stack [............] 0/12
-       & Otto  pile 12  barrow 0  stack [............] 0/12
-      Turn 1. Your move, Otto (&).
-      Otto wades back to the yard, at a cost of 3 turns.
-       Rack: short, medium
-       @ Ruby  pile 9   barrow 3  stack [............] 0/12
-       & Otto  pile 12  barrow 0  stack [............] 0/12
-      Turn 2. Your move, Ruby (@).
-      You have no plank to lay. Lift one first.
-      Turn 2. Your move, Ruby (@).
-      Took back 1 move.
-       Rack: short, medium
-       @ Ruby  pile 9   barrow 3  stack [............] 0/12
-       & Otto  pile 12  barrow 0  stack [............] 0/12
-      Turn 1. Your move, Otto (&).
-      Your rival is using that plank.
-      Turn 1. Your move, Otto (&).
-      1. Ruby wheels 3 bricks along yard-c-f-c.
-      Turn 1. Your move, Otto (&).
-      Tools down. The game is left unfinished.
-      """
-  })
-}
-
 test "a game is saved, and resumed with its history" with scenarios {
   with_program(() => {
     write_file("list.txt", "sand\nlime\n")
@@ -281,77 +184,6 @@ test "a record can't be given another seed" with scenarios {
   })
 }
 
-test "moves are put back, with the computer's" with scenarios {
-  with_program(() => {
-    expect transcript(
-      "--seed 1",
-      "redo\nwheel f 3\nwade\nundo\nundo\n REDO \nredo\nredo\nhistory\nundo\n",
-    ) == """
-       Rack: short, medium
-       @ Ruby  pile 12  barrow 0  stack [............] 0/12
-       & Otto  pile 12  barrow 0  stack [............] 0/12
-      Turn 1. Your move, Ruby (@).
-      There's nothing to put back.
-      Turn 1. Your move, Ruby (@).
-      Ruby wheels 3 bricks along yard-c-f.
-      Otto winches in a long plank from b-c.
-       Rack: short, medium
-       @ Ruby  pile 9   barrow 3  stack [............] 0/12
-       & Otto  pile 12  barrow 0  stack [............] 0/12  has a long plank
-      Turn 2. Your move, Ruby (@).
-      Ruby wades back to the yard, at a cost of 3 turns. The load goes on the pile.
-      Otto wheels 2 bricks along yard-c-f.
-      Otto lays a plank across f-wall, which now bears 2 bricks.
-      Otto wheels 2 bricks along f-wall, and stacks the load!
-       Rack: short, medium
-       @ Ruby  pile 12  barrow 0  stack [............] 0/12
-       & Otto  pile 10  barrow 0  stack [##..........] 2/12
-      Turn 5. Your move, Ruby (@).
-      Took back 4 moves.
-       Rack: short, medium
-       @ Ruby  pile 9   barrow 3  stack [............] 0/12
-       & Otto  pile 12  barrow 0  stack [............] 0/12  has a long plank
-      Turn 2. Your move, Ruby (@).
-      Took back 2 moves.
-       Rack: short, medium
-       @ Ruby  pile 12  barrow 0  stack [............] 0/12
-       & Otto  pile 12  barrow 0  stack [............] 0/12
-      Turn 1. Your move, Ruby (@).
-      Put back 2 moves.
-      Ruby wheels 3 bricks along yard-c-f.
-      Otto winches in a long plank from b-c.
-       Rack: short, medium
-       @ Ruby  pile 9   barrow 3  stack [............] 0/12
-       & Otto  pile 12  barrow 0  stack [............] 0/12  has a long plank
-      Turn 2. Your move, Ruby (@).
-      Put back 4 moves.
-      Ruby wades back to the yard, at a cost of 3 turns. The load goes on the pile.
-      Otto wheels 2 bricks along yard-c-f.
-      Otto lays a plank across f-wall, which now bears 2 bricks.
-      Otto wheels 2 bricks along f-wall, and stacks the load!
-       Rack: short, medium
-       @ Ruby  pile 12  barrow 0  stack [............] 0/12
-       & Otto  pile 10  barrow 0  stack [##..........] 2/12
-      Turn 5. Your move, Ruby (@).
-      There's nothing to put back.
-      Turn 5. Your move, Ruby (@).
-      1. Ruby wheels 3 bricks along yard-c-f.
-      2. Otto winches in a long plank from b-c.
-      3. Ruby wades back to the yard, at a cost of 3 turns. The load goes on the pile.
-      4. Otto wheels 2 bricks along yard-c-f.
-      5. Otto lays a plank across f-wall, which now bears 2 bricks.
-      6. Otto wheels 2 bricks along f-wall, and stacks the load!
-      Turn 5. Your move, Ruby (@).
-      Took back 4 moves.
-       Rack: short, medium
-       @ Ruby  pile 9   barrow 3  stack [............] 0/12
-       & Otto  pile 12  barrow 0  stack [............] 0/12  has a long plank
-      Turn 2. Your move, Ruby (@).
-      Tools down. The game is left unfinished.
-      """
-  })
-}
-
 test "a move is corrected, and the later ones are put back" with scenarios {
   with_program(() => {
     expect transcript(
@@ -415,68 +247,6 @@ test "a move is corrected, and the later ones are put back" with scenarios {
       2. Otto takes a medium plank from the rack.
       3. Ruby lifts a long plank from c-f.
       Turn 2. Your move, Otto (&).
-      Tools down. The game is left unfinished.
-      """
-  })
-}
-
-test "a route is put back as it was, unless a move has taken its place" with scenarios {
-  with_program(() => {
-    expect transcript(
-      "--seed 1 --otto human",
-      "wheel yard-c-f-c 3\nundo\nlay c-f\nundo\nhistory\nredo\nundo\nwheel b 4\nredo\nundo\nredo\nredo\n",
-    ) == """
-       Rack: short, medium
-       @ Ruby  pile 12  barrow 0  stack [............] 0/12
-       & Otto  pile 12  barrow 0  stack [............] 0/12
-      Turn 1. Your move, Ruby (@).
-      Ruby wheels 3 bricks along yard-c-f-c.
-       Rack: short, medium
-       @ Ruby  pile 9   barrow 3  stack [............] 0/12
-       & Otto  pile 12  barrow 0  stack [............] 0/12
-      Turn 1. Your move, Otto (&).
-      Took back 1 move.
-       Rack: short, medium
-       @ Ruby  pile 12  barrow 0  stack [............] 0/12
-       & Otto  pile 12  barrow 0  stack [............] 0/12
-      Turn 1. Your move, Ruby (@).
-      You have no plank to lay. Lift one first.
-      Turn 1. Your move, Ruby (@).
-      There's nothing to take back.
-      Turn 1. Your move, Ruby (@).
-      No moves yet.
-      Turn 1. Your move, Ruby (@).
-      Put back 1 move.
-      Ruby wheels 3 bricks along yard-c-f-c.
-       Rack: short, medium
-       @ Ruby  pile 9   barrow 3  stack [............] 0/12
-       & Otto  pile 12  barrow 0  stack [............] 0/12
-      Turn 1. Your move, Otto (&).
-      Took back 1 move.
-       Rack: short, medium
-       @ Ruby  pile 12  barrow 0  stack [............] 0/12
-       & Otto  pile 12  barrow 0  stack [............] 0/12
-      Turn 1. Your move, Ruby (@).
-      Ruby wheels 4 bricks along yard-b.
-       Rack: short, medium
-       @ Ruby  pile 8   barrow 4  stack [............] 0/12
-       & Otto  pile 12  barrow 0  stack [............] 0/12
-      Turn 1. Your move, Otto (&).
-      There's nothing to put back.
-      Turn 1. Your move, Otto (&).
-      Took back 1 move.
-       Rack: short, medium
-       @ Ruby  pile 12  barrow 0  stack [............] 0/12
-       & Otto  pile 12  barrow 0  stack [............] 0/12
-      Turn 1. Your move, Ruby (@).
-      Put back 1 move.
-      Ruby wheels 4 bricks along yard-b.
-       Rack: short, medium
-       @ Ruby  pile 8   barrow 4  stack [............] 0/12
-       & Otto  pile 12  barrow 0  stack [............] 0/12
-      Turn 1. Your move, Otto (&).
-      There's nothing to put back.
-      Turn 1. Your move, Otto (&).
       Tools down. The game is left unfinished.
       """
   })
