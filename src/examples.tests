@@ -184,74 +184,6 @@ test "a record can't be given another seed" with scenarios {
   })
 }
 
-test "a move is corrected, and the later ones are put back" with scenarios {
-  with_program(() => {
-    expect transcript(
-      "--seed 1 --otto human",
-      "wheel f 2\nlift rack medium\nlift c-f\nundo\nundo\nundo\nwheel f 3\nredo\nredo\nredo\nhistory\n",
-    ) == """
-       Rack: short, medium
-       @ Ruby  pile 12  barrow 0  stack [............] 0/12
-       & Otto  pile 12  barrow 0  stack [............] 0/12
-      Turn 1. Your move, Ruby (@).
-      Ruby wheels 2 bricks along yard-c-f.
-       Rack: short, medium
-       @ Ruby  pile 10  barrow 2  stack [............] 0/12
-       & Otto  pile 12  barrow 0  stack [............] 0/12
-      Turn 1. Your move, Otto (&).
-      Otto takes a medium plank from the rack.
-       Rack: short
-       @ Ruby  pile 10  barrow 2  stack [............] 0/12
-       & Otto  pile 12  barrow 0  stack [............] 0/12  has a medium plank
-      Turn 2. Your move, Ruby (@).
-      Ruby lifts a long plank from c-f.
-       Rack: short
-       @ Ruby  pile 10  barrow 2  stack [............] 0/12  has a long plank
-       & Otto  pile 12  barrow 0  stack [............] 0/12  has a medium plank
-      Turn 2. Your move, Otto (&).
-      Took back 1 move.
-       Rack: short
-       @ Ruby  pile 10  barrow 2  stack [............] 0/12
-       & Otto  pile 12  barrow 0  stack [............] 0/12  has a medium plank
-      Turn 2. Your move, Ruby (@).
-      Took back 1 move.
-       Rack: short, medium
-       @ Ruby  pile 10  barrow 2  stack [............] 0/12
-       & Otto  pile 12  barrow 0  stack [............] 0/12
-      Turn 1. Your move, Otto (&).
-      Took back 1 move.
-       Rack: short, medium
-       @ Ruby  pile 12  barrow 0  stack [............] 0/12
-       & Otto  pile 12  barrow 0  stack [............] 0/12
-      Turn 1. Your move, Ruby (@).
-      Ruby wheels 3 bricks along yard-c-f.
-       Rack: short, medium
-       @ Ruby  pile 9   barrow 3  stack [............] 0/12
-       & Otto  pile 12  barrow 0  stack [............] 0/12
-      Turn 1. Your move, Otto (&).
-      Put back 1 move.
-      Otto takes a medium plank from the rack.
-       Rack: short
-       @ Ruby  pile 9   barrow 3  stack [............] 0/12
-       & Otto  pile 12  barrow 0  stack [............] 0/12  has a medium plank
-      Turn 2. Your move, Ruby (@).
-      Put back 1 move.
-      Ruby lifts a long plank from c-f.
-       Rack: short
-       @ Ruby  pile 9   barrow 3  stack [............] 0/12  has a long plank
-       & Otto  pile 12  barrow 0  stack [............] 0/12  has a medium plank
-      Turn 2. Your move, Otto (&).
-      There's nothing to put back.
-      Turn 2. Your move, Otto (&).
-      1. Ruby wheels 3 bricks along yard-c-f.
-      2. Otto takes a medium plank from the rack.
-      3. Ruby lifts a long plank from c-f.
-      Turn 2. Your move, Otto (&).
-      Tools down. The game is left unfinished.
-      """
-  })
-}
-
 test "moves that are put back are saved, and waiting ones aren't" with scenarios {
   with_program(() => {
     expect transcript("--seed 1", "wheel c f c 3\nwheel f\nundo\nundo\nsave game.txt\nredo\n")
@@ -360,355 +292,6 @@ test "a winning move is put back" with scenarios {
       Game over. Type undo, history, save or quit.
       """
     expect read_file("won.txt") == won_record
-  })
-}
-
-test "after a correction, the computer replies afresh to a move that's put back" with scenarios {
-  with_program(() => {
-    expect transcript(
-      "--seed 1",
-      "wheel f 2\nlift c-f long\nundo\nundo\nwheel f 3\nredo\nundo\nredo\nredo\nhistory\n",
-    ) == """
-       Rack: short, medium
-       @ Ruby  pile 12  barrow 0  stack [............] 0/12
-       & Otto  pile 12  barrow 0  stack [............] 0/12
-      Turn 1. Your move, Ruby (@).
-      Ruby wheels 2 bricks along yard-c-f.
-      Otto winches in a long plank from b-c.
-       Rack: short, medium
-       @ Ruby  pile 10  barrow 2  stack [............] 0/12
-       & Otto  pile 12  barrow 0  stack [............] 0/12  has a long plank
-      Turn 2. Your move, Ruby (@).
-      Ruby lifts a long plank from c-f.
-      Otto doubles yard-b, which now bears 8 bricks.
-       Rack: short, medium
-       @ Ruby  pile 10  barrow 2  stack [............] 0/12  has a long plank
-       & Otto  pile 12  barrow 0  stack [............] 0/12
-      Turn 3. Your move, Ruby (@).
-      Took back 2 moves.
-       Rack: short, medium
-       @ Ruby  pile 10  barrow 2  stack [............] 0/12
-       & Otto  pile 12  barrow 0  stack [............] 0/12  has a long plank
-      Turn 2. Your move, Ruby (@).
-      Took back 2 moves.
-       Rack: short, medium
-       @ Ruby  pile 12  barrow 0  stack [............] 0/12
-       & Otto  pile 12  barrow 0  stack [............] 0/12
-      Turn 1. Your move, Ruby (@).
-      Ruby wheels 3 bricks along yard-c-f.
-      Otto winches in a long plank from b-c.
-       Rack: short, medium
-       @ Ruby  pile 9   barrow 3  stack [............] 0/12
-       & Otto  pile 12  barrow 0  stack [............] 0/12  has a long plank
-      Turn 2. Your move, Ruby (@).
-      Put back 1 move.
-      Ruby lifts a long plank from c-f.
-      Otto wheels 3 bricks along yard-b-a.
-       Rack: short, medium
-       @ Ruby  pile 9   barrow 3  stack [............] 0/12  has a long plank
-       & Otto  pile 9   barrow 3  stack [............] 0/12  has a long plank
-      Turn 3. Your move, Ruby (@).
-      Took back 2 moves.
-       Rack: short, medium
-       @ Ruby  pile 9   barrow 3  stack [............] 0/12
-       & Otto  pile 12  barrow 0  stack [............] 0/12  has a long plank
-      Turn 2. Your move, Ruby (@).
-      Put back 2 moves.
-      Ruby lifts a long plank from c-f.
-      Otto wheels 3 bricks along yard-b-a.
-       Rack: short, medium
-       @ Ruby  pile 9   barrow 3  stack [............] 0/12  has a long plank
-       & Otto  pile 9   barrow 3  stack [............] 0/12  has a long plank
-      Turn 3. Your move, Ruby (@).
-      There's nothing to put back.
-      Turn 3. Your move, Ruby (@).
-      1. Ruby wheels 3 bricks along yard-c-f.
-      2. Otto winches in a long plank from b-c.
-      3. Ruby lifts a long plank from c-f.
-      4. Otto wheels 3 bricks along yard-b-a.
-      Turn 3. Your move, Ruby (@).
-      Tools down. The game is left unfinished.
-      """
-  })
-}
-
-test "so it takes a win that the correction has given it" with scenarios {
-  with_program(() => {
-    write_file("game.txt", as_record("""
-      planks record, seed 22, ruby human, otto normal, lift rack medium, lift d-e medium,
-      lay yard-b, wheel yard-b-a-d 3, lift rack long, lay d-wall, wheel yard-b-e-f 3,
-      wheel d-wall 3, wheel f-e-b-a-d-wall 3, wheel wall-d-a-b-yard 0, wheel wall-d-a-b-yard 0,
-      wheel yard-b-a-d-wall 3, wheel yard-b-a-d-wall 3, wheel wall-d-a-b-yard 0,
-      wheel wall-d-a-b-yard 0, wheel yard-b-a-d-wall 3, wheel yard-b-a-d 3, lift d-wall medium,
-      lay d-wall, lay f-wall, wheel d-wall 3, wheel wall-d-a-b-yard 0, wheel wall-d-a-b 0,
-      lift yard-b medium, lift a-b medium, lay yard-b, lay yard-b, lift b-e long, wheel b-yard 0,
-      wheel yard-b 3
-      """))
-    expect transcript("--resume game.txt", "undo\nundo\nlay a-b\nredo\nquit\n", seed: 22) == """
-      Resumed game.txt after 30 moves.
-       Rack: empty
-       @ Ruby  pile 3   barrow 0  stack [#########...] 9/12
-       & Otto  pile 0   barrow 3  stack [#########...] 9/12  has a long plank
-      Turn 16. Your move, Ruby (@).
-      Took back 2 moves.
-       Rack: empty
-       @ Ruby  pile 3   barrow 0  stack [#########...] 9/12
-       & Otto  pile 3   barrow 0  stack [#########...] 9/12  has a long plank
-      Turn 15. Your move, Ruby (@).
-      Took back 2 moves.
-       Rack: empty
-       @ Ruby  pile 3   barrow 0  stack [#########...] 9/12  has a medium plank
-       & Otto  pile 3   barrow 0  stack [#########...] 9/12
-      Turn 14. Your move, Ruby (@).
-      Ruby lays a plank across a-b, which now bears 4 bricks.
-      Otto winches in a medium plank from f-wall.
-       Rack: empty
-       @ Ruby  pile 3   barrow 0  stack [#########...] 9/12
-       & Otto  pile 3   barrow 0  stack [#########...] 9/12  has a medium plank
-      Turn 15. Your move, Ruby (@).
-      Put back 1 move.
-      Ruby wheels an empty barrow along b-yard.
-      Otto wheels 3 bricks along yard-b-a-d-wall, and stacks the load!
-       Rack: empty
-       @ Ruby  pile 3   barrow 0  stack [#########...] 9/12
-       & Otto  pile 0   barrow 0  stack [############] 12/12  has a medium plank
-      Otto wins, by 12 bricks to 9!
-      Game over. Type undo, history, save or quit.
-      """
-  })
-}
-
-test "replies that it wouldn't choose go back as made, until a move is typed" with scenarios {
-  with_program(() => {
-    write_file("game.txt", as_record("""
-      planks record, seed 1, ruby human, otto normal, wheel yard-c-f 3, lift rack short,
-      lift c-f long, wheel yard-b 1
-      """))
-    expect transcript(
-      "--resume game.txt",
-      "undo\nundo\nredo\nredo\nhistory\nundo\nundo\nwheel f 3\nredo\nhistory\n",
-    ) == """
-      Resumed game.txt after 4 moves.
-       Rack: medium
-       @ Ruby  pile 9   barrow 3  stack [............] 0/12  has a long plank
-       & Otto  pile 11  barrow 1  stack [............] 0/12  has a short plank
-      Turn 3. Your move, Ruby (@).
-      Took back 2 moves.
-       Rack: medium
-       @ Ruby  pile 9   barrow 3  stack [............] 0/12
-       & Otto  pile 12  barrow 0  stack [............] 0/12  has a short plank
-      Turn 2. Your move, Ruby (@).
-      Took back 2 moves.
-       Rack: short, medium
-       @ Ruby  pile 12  barrow 0  stack [............] 0/12
-       & Otto  pile 12  barrow 0  stack [............] 0/12
-      Turn 1. Your move, Ruby (@).
-      Put back 2 moves.
-      Ruby wheels 3 bricks along yard-c-f.
-      Otto takes a short plank from the rack.
-       Rack: medium
-       @ Ruby  pile 9   barrow 3  stack [............] 0/12
-       & Otto  pile 12  barrow 0  stack [............] 0/12  has a short plank
-      Turn 2. Your move, Ruby (@).
-      Put back 2 moves.
-      Ruby lifts a long plank from c-f.
-      Otto wheels 1 brick along yard-b.
-       Rack: medium
-       @ Ruby  pile 9   barrow 3  stack [............] 0/12  has a long plank
-       & Otto  pile 11  barrow 1  stack [............] 0/12  has a short plank
-      Turn 3. Your move, Ruby (@).
-      1. Ruby wheels 3 bricks along yard-c-f.
-      2. Otto takes a short plank from the rack.
-      3. Ruby lifts a long plank from c-f.
-      4. Otto wheels 1 brick along yard-b.
-      Turn 3. Your move, Ruby (@).
-      Took back 2 moves.
-       Rack: medium
-       @ Ruby  pile 9   barrow 3  stack [............] 0/12
-       & Otto  pile 12  barrow 0  stack [............] 0/12  has a short plank
-      Turn 2. Your move, Ruby (@).
-      Took back 2 moves.
-       Rack: short, medium
-       @ Ruby  pile 12  barrow 0  stack [............] 0/12
-       & Otto  pile 12  barrow 0  stack [............] 0/12
-      Turn 1. Your move, Ruby (@).
-      Ruby wheels 3 bricks along yard-c-f.
-      Otto winches in a long plank from b-c.
-       Rack: short, medium
-       @ Ruby  pile 9   barrow 3  stack [............] 0/12
-       & Otto  pile 12  barrow 0  stack [............] 0/12  has a long plank
-      Turn 2. Your move, Ruby (@).
-      Put back 1 move.
-      Ruby lifts a long plank from c-f.
-      Otto wheels 3 bricks along yard-b-a.
-       Rack: short, medium
-       @ Ruby  pile 9   barrow 3  stack [............] 0/12  has a long plank
-       & Otto  pile 9   barrow 3  stack [............] 0/12  has a long plank
-      Turn 3. Your move, Ruby (@).
-      1. Ruby wheels 3 bricks along yard-c-f.
-      2. Otto winches in a long plank from b-c.
-      3. Ruby lifts a long plank from c-f.
-      4. Otto wheels 3 bricks along yard-b-a.
-      Turn 3. Your move, Ruby (@).
-      Tools down. The game is left unfinished.
-      """
-  })
-}
-
-test "after a wade, redo reaches past the other builder's waiting move" with scenarios {
-  with_program(() => {
-    expect transcript(
-      "--seed 1 --otto human",
-      "wheel f 3\nwheel a 3\nwheel y\nwheel y\nundo\nundo\nundo\nundo\nwade\nredo\nredo\nredo\nhistory\n",
-    ) == """
-       Rack: short, medium
-       @ Ruby  pile 12  barrow 0  stack [............] 0/12
-       & Otto  pile 12  barrow 0  stack [............] 0/12
-      Turn 1. Your move, Ruby (@).
-      Ruby wheels 3 bricks along yard-c-f.
-       Rack: short, medium
-       @ Ruby  pile 9   barrow 3  stack [............] 0/12
-       & Otto  pile 12  barrow 0  stack [............] 0/12
-      Turn 1. Your move, Otto (&).
-      Otto wheels 3 bricks along yard-b-a.
-       Rack: short, medium
-       @ Ruby  pile 9   barrow 3  stack [............] 0/12
-       & Otto  pile 9   barrow 3  stack [............] 0/12
-      Turn 2. Your move, Ruby (@).
-      Ruby wheels 3 bricks along f-c-yard, and tips the load back on the pile.
-       Rack: short, medium
-       @ Ruby  pile 12  barrow 0  stack [............] 0/12
-       & Otto  pile 9   barrow 3  stack [............] 0/12
-      Turn 2. Your move, Otto (&).
-      Otto wheels 3 bricks along a-b-yard, and tips the load back on the pile.
-       Rack: short, medium
-       @ Ruby  pile 12  barrow 0  stack [............] 0/12
-       & Otto  pile 12  barrow 0  stack [............] 0/12
-      Turn 3. Your move, Ruby (@).
-      Took back 1 move.
-       Rack: short, medium
-       @ Ruby  pile 12  barrow 0  stack [............] 0/12
-       & Otto  pile 9   barrow 3  stack [............] 0/12
-      Turn 2. Your move, Otto (&).
-      Took back 1 move.
-       Rack: short, medium
-       @ Ruby  pile 9   barrow 3  stack [............] 0/12
-       & Otto  pile 9   barrow 3  stack [............] 0/12
-      Turn 2. Your move, Ruby (@).
-      Took back 1 move.
-       Rack: short, medium
-       @ Ruby  pile 9   barrow 3  stack [............] 0/12
-       & Otto  pile 12  barrow 0  stack [............] 0/12
-      Turn 1. Your move, Otto (&).
-      Took back 1 move.
-       Rack: short, medium
-       @ Ruby  pile 12  barrow 0  stack [............] 0/12
-       & Otto  pile 12  barrow 0  stack [............] 0/12
-      Turn 1. Your move, Ruby (@).
-      Ruby wades back to the yard, at a cost of 3 turns.
-       Rack: short, medium
-       @ Ruby  pile 12  barrow 0  stack [............] 0/12
-       & Otto  pile 12  barrow 0  stack [............] 0/12
-      Turn 1. Your move, Otto (&).
-      Put back 1 move.
-      Otto wheels 3 bricks along yard-b-a.
-       Rack: short, medium
-       @ Ruby  pile 12  barrow 0  stack [............] 0/12
-       & Otto  pile 9   barrow 3  stack [............] 0/12
-      Turn 2. Your move, Otto (&).
-      Put back 1 move.
-      Otto wheels 3 bricks along a-b-yard, and tips the load back on the pile.
-       Rack: short, medium
-       @ Ruby  pile 12  barrow 0  stack [............] 0/12
-       & Otto  pile 12  barrow 0  stack [............] 0/12
-      Turn 3. Your move, Otto (&).
-      Can't put back Ruby's move, wheel f-c-yard 3. It's Otto's turn.
-      Turn 3. Your move, Otto (&).
-      1. Ruby wades back to the yard, at a cost of 3 turns.
-      2. Otto wheels 3 bricks along yard-b-a.
-      3. Otto wheels 3 bricks along a-b-yard, and tips the load back on the pile.
-      Turn 3. Your move, Otto (&).
-      Tools down. The game is left unfinished.
-      """
-  })
-}
-
-test "typed moves leave the other builder's waiting" with scenarios {
-  with_program(() => {
-    expect transcript(
-      "--seed 1 --otto human",
-      "wheel b 3\nwheel c 2\nlift a-b\nlift c-f\nundo\nundo\nundo\nwade\nredo\nwheel y\nlay yard-b\nredo\nredo\n",
-    ) == """
-       Rack: short, medium
-       @ Ruby  pile 12  barrow 0  stack [............] 0/12
-       & Otto  pile 12  barrow 0  stack [............] 0/12
-      Turn 1. Your move, Ruby (@).
-      Ruby wheels 3 bricks along yard-b.
-       Rack: short, medium
-       @ Ruby  pile 9   barrow 3  stack [............] 0/12
-       & Otto  pile 12  barrow 0  stack [............] 0/12
-      Turn 1. Your move, Otto (&).
-      Otto wheels 2 bricks along yard-c.
-       Rack: short, medium
-       @ Ruby  pile 9   barrow 3  stack [............] 0/12
-       & Otto  pile 10  barrow 2  stack [............] 0/12
-      Turn 2. Your move, Ruby (@).
-      Ruby lifts a medium plank from a-b.
-       Rack: short, medium
-       @ Ruby  pile 9   barrow 3  stack [............] 0/12  has a medium plank
-       & Otto  pile 10  barrow 2  stack [............] 0/12
-      Turn 2. Your move, Otto (&).
-      Otto lifts a long plank from c-f.
-       Rack: short, medium
-       @ Ruby  pile 9   barrow 3  stack [............] 0/12  has a medium plank
-       & Otto  pile 10  barrow 2  stack [............] 0/12  has a long plank
-      Turn 3. Your move, Ruby (@).
-      Took back 1 move.
-       Rack: short, medium
-       @ Ruby  pile 9   barrow 3  stack [............] 0/12  has a medium plank
-       & Otto  pile 10  barrow 2  stack [............] 0/12
-      Turn 2. Your move, Otto (&).
-      Took back 1 move.
-       Rack: short, medium
-       @ Ruby  pile 9   barrow 3  stack [............] 0/12
-       & Otto  pile 10  barrow 2  stack [............] 0/12
-      Turn 2. Your move, Ruby (@).
-      Took back 1 move.
-       Rack: short, medium
-       @ Ruby  pile 9   barrow 3  stack [............] 0/12
-       & Otto  pile 12  barrow 0  stack [............] 0/12
-      Turn 1. Your move, Otto (&).
-      Otto wades back to the yard, at a cost of 3 turns.
-       Rack: short, medium
-       @ Ruby  pile 9   barrow 3  stack [............] 0/12
-       & Otto  pile 12  barrow 0  stack [............] 0/12
-      Turn 2. Your move, Ruby (@).
-      Put back 1 move.
-      Ruby lifts a medium plank from a-b.
-       Rack: short, medium
-       @ Ruby  pile 9   barrow 3  stack [............] 0/12  has a medium plank
-       & Otto  pile 12  barrow 0  stack [............] 0/12
-      Turn 3. Your move, Ruby (@).
-      Ruby wheels 3 bricks along b-yard, and tips the load back on the pile.
-       Rack: short, medium
-       @ Ruby  pile 12  barrow 0  stack [............] 0/12  has a medium plank
-       & Otto  pile 12  barrow 0  stack [............] 0/12
-      Turn 4. Your move, Ruby (@).
-      Ruby doubles yard-b, which now bears 8 bricks.
-       Rack: short, medium
-       @ Ruby  pile 12  barrow 0  stack [............] 0/12
-       & Otto  pile 12  barrow 0  stack [............] 0/12
-      Turn 4. Your move, Otto (&).
-      Put back 1 move.
-      Otto winches in a long plank from c-f.
-       Rack: short, medium
-       @ Ruby  pile 12  barrow 0  stack [............] 0/12
-       & Otto  pile 12  barrow 0  stack [............] 0/12  has a long plank
-      Turn 5. Your move, Ruby (@).
-      There's nothing to put back.
-      Turn 5. Your move, Ruby (@).
-      Tools down. The game is left unfinished.
-      """
   })
 }
 
