@@ -309,3 +309,64 @@ test "typed moves leave the other builder's moves waiting" with scenarios {
     )
   })
 }
+
+test "a lay is only put back with a plank of the same length in hand" with scenarios {
+  with_program(() => {
+    check_dialogue(
+      "--seed 1 --otto human",
+      """
+        [short, medium | Ruby 12 0 0 | Otto 12 0 0]
+        Turn 1. Your move, Ruby (@). <lift rack medium>
+        Ruby takes a medium plank from the rack.
+        [short | Ruby 12 0 0 medium | Otto 12 0 0]
+        Turn 1. Your move, Otto (&). <wheel a 1>
+        Otto wheels 1 brick along yard-b-a.
+        [short | Ruby 12 0 0 medium | Otto 11 1 0]
+        Turn 2. Your move, Ruby (@). <lay yard-c>
+        Ruby doubles yard-c, which now bears 6 bricks.
+        [short | Ruby 12 0 0 | Otto 11 1 0]
+        Turn 2. Your move, Otto (&). <undo>
+        Took back 1 move.
+        [short | Ruby 12 0 0 medium | Otto 11 1 0]
+        Turn 2. Your move, Ruby (@). <undo>
+        Took back 1 move.
+        [short | Ruby 12 0 0 medium | Otto 12 0 0]
+        Turn 1. Your move, Otto (&). <undo>
+        Took back 1 move.
+        [short, medium | Ruby 12 0 0 | Otto 12 0 0]
+        Turn 1. Your move, Ruby (@). <lift b-c long>
+        Ruby winches in a long plank from b-c.
+        [short, medium | Ruby 12 0 0 long | Otto 12 0 0]
+        Turn 1. Your move, Otto (&). <redo>
+        Put back 1 move.
+        Otto wheels 1 brick along yard-b-a.
+        [short, medium | Ruby 12 0 0 long | Otto 11 1 0]
+        Turn 2. Your move, Ruby (@). <redo>
+        Can't put back Ruby's move, lay yard-c. You're carrying a different plank.
+        Turn 2. Your move, Ruby (@). <redo>
+        Can't put back Ruby's move, lay yard-c. You're carrying a different plank.
+        Turn 2. Your move, Ruby (@). <undo>
+        Took back 1 move.
+        [short, medium | Ruby 12 0 0 long | Otto 12 0 0]
+        Turn 1. Your move, Otto (&). <undo>
+        Took back 1 move.
+        [short, medium | Ruby 12 0 0 | Otto 12 0 0]
+        Turn 1. Your move, Ruby (@). <lift rack medium>
+        Ruby takes a medium plank from the rack.
+        [short | Ruby 12 0 0 medium | Otto 12 0 0]
+        Turn 1. Your move, Otto (&). <redo>
+        Put back 1 move.
+        Otto wheels 1 brick along yard-b-a.
+        [short | Ruby 12 0 0 medium | Otto 11 1 0]
+        Turn 2. Your move, Ruby (@). <redo>
+        Put back 1 move.
+        Ruby doubles yard-c, which now bears 6 bricks.
+        [short | Ruby 12 0 0 | Otto 11 1 0]
+        Turn 2. Your move, Otto (&). <redo>
+        There's nothing to put back.
+        Turn 2. Your move, Otto (&).
+        Tools down. The game is left unfinished.
+        """,
+    )
+  })
+}

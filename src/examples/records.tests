@@ -247,3 +247,50 @@ test "a resumed game's winning move is taken back and put back" with scenarios {
     expect read_file("won.txt") == won_record
   })
 }
+
+test "a record with a byte order mark is resumed, with both players replaced" with scenarios {
+  with_program(() => {
+    write_file("game.txt", "\u{feff}planks record\nseed 2\nruby human\notto hard\n")
+    check_dialogue(
+      "--resume game.txt --ruby easy --otto human",
+      """
+        Resumed game.txt after 0 moves.
+        [medium, medium | Ruby 12 0 0 | Otto 12 0 0]
+        Ruby wheels 3 bricks along yard-a-b-e.
+        [medium, medium | Ruby 9 3 0 | Otto 12 0 0]
+        Turn 1. Your move, Otto (&). <undo>
+        There's nothing to take back.
+        Turn 1. Your move, Otto (&). <wade>
+        Otto wades back to the yard, at a cost of 3 turns.
+        Ruby lifts a short plank from b-e.
+        Ruby lays a plank across e-wall, which now bears 4 bricks.
+        Ruby wheels 3 bricks along e-wall, and stacks the load!
+        [medium, medium | Ruby 9 0 3 | Otto 12 0 0]
+        Turn 4. Your move, Otto (&). <undo>
+        Took back 4 moves.
+        [medium, medium | Ruby 9 3 0 | Otto 12 0 0]
+        Turn 1. Your move, Otto (&). <undo>
+        There's nothing to take back.
+        Turn 1. Your move, Otto (&). <redo>
+        Put back 4 moves.
+        Otto wades back to the yard, at a cost of 3 turns.
+        Ruby lifts a short plank from b-e.
+        Ruby lays a plank across e-wall, which now bears 4 bricks.
+        Ruby wheels 3 bricks along e-wall, and stacks the load!
+        [medium, medium | Ruby 9 0 3 | Otto 12 0 0]
+        Turn 4. Your move, Otto (&).
+        Tools down. The game is left unfinished.
+        """,
+      seed: 2,
+    )
+  })
+}
+
+test "a record has to name a player, even one that's replaced" with scenarios {
+  with_program(() => {
+    write_file("game.txt", "planks record\nseed 1\nruby human\n")
+    refused = run_command("--resume game.txt --otto easy")
+    expect refused.exit_code == 2 and refused.stdout == ""
+    expect refused.stderr.contains("line 4")
+  })
+}
