@@ -89,7 +89,7 @@ pub fn Computer.choose(self, game: Game, level: Level) -> Move {
 
   // The estimates are too slow to work out for every route, so they only look at the listed ones.
   // Their choice stands unless, with every route counted, another wins sooner or loses later.
-  favorite = @favorite(game, level, moves.legal(game))
+  favorite = @favorite(game, level, moves.listed(game))
   better = endgame.better_moves(game, favorite, level.moves_ahead)
   if better.is_empty() { favorite } else { @favorite(game, level, better) }
 }
@@ -120,7 +120,7 @@ fn Computer.favorite(self, game: Game, level: Level, take candidates: List<Move>
 
 pub fn after(game: Game, move: Move) -> Game {
   var next = game
-  next.play(move) catch _ { panic("only legal moves are searched") }
+  next.play(move) catch _ { panic("only fair moves are searched") }
   next
 }
 
@@ -132,7 +132,7 @@ fn search(game: Game, side: Side, depth: Int, floor: Int, ceiling: Int) -> Int {
 
   is_own_turn = game.mover() == side
   var low = floor, high = ceiling
-  for move in moves.legal(game) {
+  for move in moves.listed(game) {
     outlook = search(after(game, move), side, depth - 1, low, high)
     if is_own_turn { low = outlook } else { high = outlook }
     if low == high { break }

@@ -24,7 +24,7 @@ test "it steals a plank to stop a winning delivery" {
   expect theft is :lift(_)
 
   game.play(theft)
-  expect moves.legal(game).all(move => after(game, move).winner() is none)
+  expect moves.listed(game).all(move => after(game, move).winner() is none)
 }
 
 test "it avoids a position that it has seen" {
@@ -43,7 +43,7 @@ test "if it has seen them all many times, it tries each move in turn" (seed: Int
   game = random_game(seed, turns % 32)
   if Side.all.any(side => game.builder(side).stack >= 6) { return }  // A win may be in sight.
 
-  options = moves.legal(game).map(move => after(game, move))
+  options = moves.listed(game).map(move => after(game, move))
   var computer = Computer.new(seed), tried = List<Game>()
   for option in options {
     for _ in 0..50 { computer.remember(option) }
@@ -94,7 +94,7 @@ test "it takes a sure win, even by a move that looks like a repeat" {
 // Every position that a fair move leads to. Routes are grown a step at a time, and may double back,
 // until every span that can be reached has been crossed both ways.
 fn options_in(game: Game) -> List<Game> {
-  var found = moves.legal(game).filter(move => move is not :wheel(_, _))
+  var found = moves.listed(game).filter(move => move is not :wheel(_, _))
   for bricks in 0..=6 {
     if game.load_refusal(bricks) is not none { continue }
 
@@ -155,7 +155,7 @@ fn check_endgame(seed: Int, level: Level, players: Level = :easy) {
         == options.all(option => can_force_win(option, rival, depth))
     }
 
-    favorite = after(game, computer.favorite(game, level, moves.legal(game)))
+    favorite = after(game, computer.favorite(game, level, moves.listed(game)))
     expect chosen == favorite
       or first_wins(chosen, level.moves_ahead) != first_wins(favorite, level.moves_ahead)
   }
@@ -180,8 +180,9 @@ test "and in the endgames of better players" {
 fn plain_minimax(game: Game, side: Side, depth: Int) -> Int {
   if depth == 0 or game.winner() is not none { return score(game, side, depth) }
 
-  scores = moves.legal(game).map(move => plain_minimax(after(game, move), side, depth - 1))
-  (if game.mover() == side { scores.max() } else { scores.min() }) else panic("wading is legal")
+  scores = moves.listed(game).map(move => plain_minimax(after(game, move), side, depth - 1))
+  (if game.mover() == side { scores.max() } else { scores.min() })
+    else panic("wading is always listed")
 }
 
 test "pruning doesn't change a score" (seed: Int, turns: u8, side: Side) {

@@ -14,7 +14,7 @@ pub fn better_moves(game: Game, to_beat: Move, depth: Int) -> List<Move> {
   best = outcome(game, side, depth, to_exceed, depth)
   if best == to_exceed { return [] }
 
-  moves.with_every_ending(game).filter(move => {
+  moves.to_every_position(game).filter(move => {
     outcome(after(game, move), side, depth - 1, best - 1, best) == best
   })
 }
@@ -31,7 +31,7 @@ fn outcome(game: Game, side: Side, depth: Int, floor: Int, ceiling: Int) -> Int 
 
   is_own_turn = game.mover() == side
   var low = floor, high = ceiling
-  for move in moves.with_every_ending(game) {
+  for move in moves.to_every_position(game) {
     outlook = outcome(after(game, move), side, depth - 1, low, high)
     if is_own_turn { low = outlook } else { high = outlook }
     if low == high { break }

@@ -92,4 +92,4 @@ pub fn random_history(seed: Int, turns: Int, options: fn(Game) -> List<Move>) ->
   history
 }
 
-pub fn random_game(seed: Int, turns: Int) -> Game { random_history(seed, turns, moves.legal).game }
+pub fn random_game(seed: Int, turns: Int) -> Game { random_history(seed, turns, moves.listed).game }

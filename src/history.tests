@@ -6,7 +6,7 @@ test "it has every position, and a computer that has seen each one but the first
   seed: Int,
   turns: u8,
 ) {
-  history = random_history(seed, turns, moves.legal)
+  history = random_history(seed, turns, moves.listed)
   var game = Game.new(layout.from_seed(seed))
   var watcher = Computer.new(seed), games: List<Game> = [game]
   for step in history.steps {

@@ -175,10 +175,10 @@ fn Model.attempts(self, edit rng: random.Rng) -> List<Move> {
 }
 
 // A wheel is listed if its load goes to the same spot by a route that's no longer.
-fn is_listed(move: Move, legal: [Move]) -> Bool {
-  :wheel(route, bricks) = move else return legal.has(move)
-  legal.any(listed => {
-    listed is :wheel(way, load)
+fn is_listed(move: Move, listed: [Move]) -> Bool {
+  :wheel(route, bricks) = move else return listed.has(move)
+  listed.any(other => {
+    other is :wheel(way, load)
       and load == bricks
       and way.last() == route.last()
       and way.size <= route.size
@@ -187,14 +187,14 @@ fn is_listed(move: Move, legal: [Move]) -> Bool {
 
 // Returns the moves that were tried and allowed.
 fn check_same_moves(game: Game, model: Model, edit rng: random.Rng) -> List<Move> {
-  legal = moves.legal(game)
-  expect legal.all(move => model.allows(move))
+  listed = moves.listed(game)
+  expect listed.all(move => model.allows(move))
 
   var allowed = List<Move>()
   for move in model.attempts(edit rng) {
     is_allowed = model.allows(move)
     expect (game.refusal(move) is none) == is_allowed
-    expect if is_allowed { is_listed(move, legal) } else { not legal.has(move) }
+    expect if is_allowed { is_listed(move, listed) } else { not listed.has(move) }
     if is_allowed { allowed.push(move) }
   }
 

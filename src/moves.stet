@@ -24,9 +24,9 @@ pub fn routes(game: Game, bricks: Int) -> List<List<Spot>> {
 
 pub fn destination(route: [Spot]) -> Spot { route.last() else panic("a route has a start") }
 
-// Lists every move that the rules allow, with one route for each load and destination. The heaviest
-// loads come first.
-pub fn legal(game: Game) -> List<Move> {
+// The moves that a player is shown: every fair lift, lay and wade, but only one shortest route for
+// each load and destination. The heaviest loads come first.
+pub fn listed(game: Game) -> List<Move> {
   claim every move in result { game.refusal(move) is none }
   claim if game.winner() is none { result.has(:wade) }
 
@@ -45,21 +45,21 @@ pub fn legal(game: Game) -> List<Move> {
 }
 
 // Lists a move for every position that the mover can reach. Routes to one spot differ only in the
-// span that they leave in use, so after the `legal` moves come the shortest routes that end over
+// span that they leave in use, so after the `listed` moves come the shortest routes that end over
 // each other span.
-pub fn with_every_ending(game: Game) -> List<Move> {
+pub fn to_every_position(game: Game) -> List<Move> {
   claim every move in result { game.refusal(move) is none }
 
-  listed = legal(game)
+  shortest = listed(game)
   var unlisted = List<Move>()
-  for move in listed {
+  for move in shortest {
     :wheel(route, bricks) = move else continue
     for gap in Gap.all {
       to = gap.across_from(destination(route)) else continue
       longer: Move = :wheel(route + [to], bricks)
-      if game.refusal(longer) is none and not listed.has(longer) { unlisted.push(longer) }
+      if game.refusal(longer) is none and not shortest.has(longer) { unlisted.push(longer) }
     }
   }
 
-  listed + unlisted
+  shortest + unlisted
 }

@@ -15,15 +15,15 @@ test "a heavy load goes the long way round" {
 
 test "a builder with too great a load can go back, lift or wade" {
   game = game_after(road, [:wheel([:yard, :a], 4), :wheel([:yard, :b], 1)])
-  expect legal(game) == [:wheel([:a, :yard], 4), lift(:short, :yard_a), lift(:medium, :a_d), :wade]
+  expect listed(game) == [:wheel([:a, :yard], 4), lift(:short, :yard_a), lift(:medium, :a_d), :wade]
 }
 
-test "planks that are alike make one move" { expect legal(game_after([], [])).size == 4 }
+test "planks that are alike make one move" { expect listed(game_after([], [])).size == 4 }
 
 test "a route that isn't listed may double back, or go the long way round" {
   game = game_after([(:yard_a, :short), (:a_b, :short), (:yard_b, :medium)], [])
-  found = with_every_ending(game).filter(move => move is :wheel(_, 3 | 4))
-  expect found.filter(move => not legal(game).has(move))
+  found = to_every_position(game).filter(move => move is :wheel(_, 3 | 4))
+  expect found.filter(move => not listed(game).has(move))
     == [:wheel([:yard, :a, :b, :a], 4), :wheel([:yard, :a, :b], 3), :wheel([:yard, :b, :a], 3)]
 }
 
@@ -47,7 +47,7 @@ test "for any fair route, one that's no longer is found with the same ending" (
   turns: u8,
 ) {
   game = random_game(seed, turns)
-  found = with_every_ending(game)
+  found = to_every_position(game)
   for bricks in 0..=6 {
     for route in walks(game, bricks, [game.builder(game.mover()).spot]) {
       if game.refusal(:wheel(route, bricks)) is not none { continue }

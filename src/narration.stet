@@ -98,14 +98,14 @@ pub fn explain_misfit(step: Step, misfit: Misfit) -> Text {
     :other_plank => "You're carrying a different plank."
   }
 
-  "Can't put back {side.title}'s move, {notation.write_in_full(step.move)}. {reason}"
+  "Can't put back {side.title}'s move, {notation.write_with_route(step.move)}. {reason}"
 }
 
 // Lists the mover's choices as they would be typed, with only the heaviest load for each journey.
 pub fn list_moves(game: Game) -> Text {
   var entries = List<Text>(), destinations = List<Spot>()
-  for move in moves.legal(game) {
-    var entry = notation.write(move)
+  for move in moves.listed(game) {
+    var entry = notation.write_without_route(move)
     if move is :wheel(route, _) {
       if destinations.has(moves.destination(route)) { continue }
       destinations.push(moves.destination(route))

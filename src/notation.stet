@@ -106,8 +106,8 @@ pub fn place_name(place: Place) -> Text {
   }
 }
 
-// A route is left for `parse` to find again.
-pub fn write(move: Move) -> Text {
+// A wheel names only its destination, so `parse` reads it back as the listed route.
+pub fn write_without_route(move: Move) -> Text {
   match move {
     :wheel(route, bricks) => "wheel {moves.destination(route).name} {bricks}"
     :lift(plank) => "lift {place_name(plank.place)} {plank.length.name}"
@@ -117,11 +117,16 @@ pub fn write(move: Move) -> Text {
 }
 
 // Spells a route out only if `parse` would find another.
-pub fn write_briefly(game: Game, move: Move) -> Text {
-  if moves.legal(game).has(move) { write(move) } else { write_in_full(move) }
+pub fn write_for_hint(game: Game, move: Move) -> Text {
+  if moves.listed(game).has(move) { write_without_route(move) } else { write_with_route(move) }
 }
 
-// This spells a route out, since another to the same spot may leave a different span in use.
-pub fn write_in_full(move: Move) -> Text {
-  if move is :wheel(route, bricks) { "wheel {route_name(route)} {bricks}" } else { write(move) }
+// This reads back as the very same move. Another route to the same spot may leave a different span
+// in use.
+pub fn write_with_route(move: Move) -> Text {
+  if move is :wheel(route, bricks) {
+    "wheel {route_name(route)} {bricks}"
+  } else {
+    write_without_route(move)
+  }
 }

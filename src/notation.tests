@@ -1,17 +1,19 @@
 import ./fixtures { game_after, lift, lift_from_rack, random_game, road }
 
-test "every legal move reads back as it's written" (seed: Int, turns: u8) {
+test "every listed move reads back as it's written" (seed: Int, turns: u8) {
   game = random_game(seed, turns)
-  for move in moves.legal(game) { expect parse(game, write(move)) == move }
+  for move in moves.listed(game) { expect parse(game, write_without_route(move)) == move }
 }
 
 test "so does a hint's, which only has a route if it isn't listed" (seed: Int, turns: u8) {
   game = random_game(seed, turns)
-  for move in moves.with_every_ending(game) {
-    expect parse(game, write_briefly(game, move)) == move
+  for move in moves.to_every_position(game) {
+    expect parse(game, write_for_hint(game, move)) == move
   }
 
-  for move in moves.legal(game) { expect write_briefly(game, move) == write(move) }
+  for move in moves.listed(game) {
+    expect write_for_hint(game, move) == write_without_route(move)
+  }
 }
 
 test "a gap can be spelled in several ways" {

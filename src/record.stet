@@ -18,7 +18,7 @@ const title = "planks record"
 
 pub fn write(session: Session) -> Text {
   var text = "{title}\nseed {session.seed}\nruby {session.ruby.name}\notto {session.otto.name}\n"
-  for step in session.history.steps { text.add("{notation.write_in_full(step.move)}\n") }
+  for step in session.history.steps { text.add("{notation.write_with_route(step.move)}\n") }
   text
 }
 

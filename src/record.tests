@@ -3,7 +3,7 @@ import ./moves
 
 // Some of its routes take a step more than the shortest, and so may double back.
 fn random_session(seed: Int, turns: Int, ruby: Player, otto: Player) -> Session {
-  Session.resume(random_history(seed, turns, moves.with_every_ending), ruby, otto, seed)
+  Session.resume(random_history(seed, turns, moves.to_every_position), ruby, otto, seed)
 }
 
 test "any session reads back exactly as it was" (seed: Int, turns: u8, ruby: Player, otto: Player) {

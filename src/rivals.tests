@@ -36,9 +36,10 @@ fn Rival.liking(self, game: Game, side: Side) -> Int {
 }
 
 fn Rival.choose(self, game: Game, edit rng: random.Rng) -> Move {
-  var choices = moves.legal(game).filter(move => not (move is :wheel(_, bricks) and bricks > 0))
+  var choices = moves.listed(game).filter(move => not (move is :wheel(_, bricks) and bricks > 0))
   rng.shuffle(edit choices)
-  choices.max_by(move => @liking(after(game, move), game.mover())) else panic("wading is legal")
+  choices.max_by(move => @liking(after(game, move), game.mover()))
+    else panic("wading is always listed")
 }
 
 // Most games take well under a hundred turns, so this limit is only there to tell slow from stuck.

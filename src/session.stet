@@ -139,7 +139,7 @@ pub fn Session.respond(edit self, line: Str) -> Text? {
     _ if @is_won() => narration.explain(:game_over)
     "redo" => @redo()
     "moves" => narration.list_moves(@game())
-    "hint" => "Try: {notation.write_briefly(@game(), @choose(:hard))}"
+    "hint" => "Try: {notation.write_for_hint(@game(), @choose(:hard))}"
     else => {
       move = notation.parse(@game(), command) catch mistake { return mistake.message }
       replaced = @next_waiting()
@@ -299,7 +299,7 @@ pub fn Session.play_computer(edit self, level: Level) -> Text {
 
   claim not @has_quit and @waiting == before.waiting
 
-  @play(@choose(level)) catch _ { panic("the computer only chooses legal moves") }
+  @play(@choose(level)) catch _ { panic("the computer only chooses fair moves") }
 }
 
 fn Session.choose(self, level: Level) -> Move { @history.computer(@seed).choose(@game(), level) }

@@ -112,14 +112,15 @@ test "a hint can be typed as it is, and asking for help changes nothing" {
   expect session.game().otto.turns_spent > 0
 }
 
-// The claims would let `respond` ignore every move, and `moves.legal` has only the shortest routes.
+// The claims would let `respond` ignore every move, and `moves.listed` has only the shortest
+// routes.
 test "a fair move that's typed is made, by the very route that's spelled out" (
   seed: Int,
   turns: u8,
 ) {
   game = random_game(seed, turns)
-  for move in moves.legal(game) {
-    check_made(game, notation.write(move), move)
+  for move in moves.listed(game) {
+    check_made(game, notation.write_without_route(move), move)
 
     :wheel(route, bricks) = move else continue
     for onward in Spot.all.map(spot => route + [spot]) {
@@ -215,8 +216,8 @@ test "after any moves and undos, the computer plays as if it had seen only the m
         watcher = earlier.1
       }
     } else {
-      move = rng.choice(moves.legal(game)) else panic("wading is legal")
-      _ = session.respond(notation.write(move))
+      move = rng.choice(moves.listed(game)) else panic("wading is always listed")
+      _ = session.respond(notation.write_without_route(move))
       copies.push((game, watcher))
       game.play(move)
       watcher.remember(game)
@@ -409,9 +410,9 @@ test "any mix of moves, undos and redos goes as in a plain model" (seed: Int, co
         if deeds.size > made { _ = waiting[mover].pop() }
       }
       else => {
-        move = rng.choice(moves.legal(session.game())) else continue
+        move = rng.choice(moves.listed(session.game())) else continue
         deeds.push(deed_in(session.game(), move))
-        _ = session.respond(notation.write(move))
+        _ = session.respond(notation.write_without_route(move))
         _ = waiting[mover].pop()
         for edit taken in waiting[mover] { taken.retain(deed => computer != deed.side) }
       }
@@ -443,7 +444,7 @@ test "after any corrections, the replies are those of playing straight through" 
 
     var straight = start
     for deed in deeds_of(session).filter(deed => deed.side == person) {
-      straight = after_typing(straight, [notation.write_in_full(deed.move)])
+      straight = after_typing(straight, [notation.write_with_route(deed.move)])
     }
 
     expect deeds_of(session) == deeds_of(straight)
@@ -452,7 +453,7 @@ test "after any corrections, the replies are those of playing straight through" 
 
 fn type_any_moves(edit session: Session, count: Int, edit rng: random.Rng) {
   for _ in 0..count {
-    move = rng.choice(moves.legal(session.game())) else return
-    session = after_typing(session, [notation.write(move)])
+    move = rng.choice(moves.listed(session.game())) else return
+    session = after_typing(session, [notation.write_without_route(move)])
   }
 }
