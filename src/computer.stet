@@ -3,6 +3,7 @@
 import random
 import ./endgame
 import ./game { Builder, Game, Move }
+import ./history { History }
 import ./moves
 import ./planner
 import ./site { Gap, Length }
@@ -69,6 +70,14 @@ pub type Computer {
 
 pub fn Computer.new(seed: Int) -> Computer { Computer { seed } }
 
+// The computer that has watched these moves. It's made afresh for each choice, so that it can't
+// remember anything but the moves that stand.
+pub fn Computer.watching(history: History, seed: Int) -> Computer {
+  var watcher = Computer.new(seed)
+  for count in 1..=history.steps.size { watcher.remember(history.game_after(count)) }
+  watcher
+}
+
 pub fn Computer.remember(edit self, game: Game) {
   @times_seen.increment(Position.of(game))
   @times_seen_exactly.increment(ExactPosition.of(game))
@@ -104,7 +113,7 @@ fn Computer.favorite(self, game: Game, level: Level, take candidates: List<Move>
 
   var best: Move = :wade, best_score = Int.min_value()
   for move in candidates {
-    next = after(game, move)
+    next = game.after(move)
 
     // Charging for the work that's left now stops it from putting a good move off until later.
     penalty = finish_time(next, side) + repeat_penalty * @repeats(next)
@@ -118,12 +127,6 @@ fn Computer.favorite(self, game: Game, level: Level, take candidates: List<Move>
   best
 }
 
-pub fn after(game: Game, move: Move) -> Game {
-  var next = game
-  next.play(move) catch _ { panic("only fair moves are searched") }
-  next
-}
-
 // Minimax with alpha-beta pruning. Returns the score for `side`, limited to `floor..=ceiling`.
 fn search(game: Game, side: Side, depth: Int, floor: Int, ceiling: Int) -> Int {
   if depth == 0 or game.winner() is not none {
@@ -133,7 +136,7 @@ fn search(game: Game, side: Side, depth: Int, floor: Int, ceiling: Int) -> Int {
   is_own_turn = game.mover() == side
   var low = floor, high = ceiling
   for move in moves.listed(game) {
-    outlook = search(after(game, move), side, depth - 1, low, high)
+    outlook = search(game.after(move), side, depth - 1, low, high)
     if is_own_turn { low = outlook } else { high = outlook }
     if low == high { break }
   }

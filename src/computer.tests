@@ -24,7 +24,7 @@ test "it steals a plank to stop a winning delivery" {
   expect theft is :lift(_)
 
   game.play(theft)
-  expect moves.listed(game).all(move => after(game, move).winner() is none)
+  expect moves.listed(game).all(move => game.after(move).winner() is none)
 }
 
 test "it avoids a position that it has seen" {
@@ -33,7 +33,7 @@ test "it avoids a position that it has seen" {
   favorite = computer.choose(game, :normal)
   expect computer.choose(game, :normal) == favorite
 
-  computer.remember(after(game, favorite))
+  computer.remember(game.after(favorite))
   expect computer.choose(game, :normal) != favorite
 }
 
@@ -43,14 +43,14 @@ test "if it has seen them all many times, it tries each move in turn" (seed: Int
   game = random_game(seed, turns % 32)
   if Side.all.any(side => game.builder(side).stack >= 6) { return }  // A win may be in sight.
 
-  options = moves.listed(game).map(move => after(game, move))
+  options = moves.listed(game).map(move => game.after(move))
   var computer = Computer.new(seed), tried = List<Game>()
   for option in options {
     for _ in 0..50 { computer.remember(option) }
   }
 
   for _ in options {
-    chosen = after(game, computer.choose(game, :easy))
+    chosen = game.after(computer.choose(game, :easy))
     expect not tried.has(chosen)
     tried.push(chosen)
     computer.remember(chosen)
@@ -59,7 +59,7 @@ test "if it has seen them all many times, it tries each move in turn" (seed: Int
 
 fn choice_after(lines: Str, level: Level) -> Move {
   session = record.read(as_record(lines))
-  session.history.computer(session.seed).choose(session.history.game, level)
+  Computer.watching(session.history, session.seed).choose(session.history.game, level)
 }
 
 // This leaves Ruby one move from winning, unless Otto stands in her way.
@@ -111,7 +111,7 @@ fn options_in(game: Game) -> List<Game> {
     }
   }
 
-  found.map(move => after(game, move))
+  found.map(move => game.after(move))
 }
 
 // Whether `side` wins within this many moves, whatever the rival does. It uses no scores.
@@ -146,7 +146,7 @@ fn check_endgame(seed: Int, level: Level, players: Level = :easy) {
       for _ in 0..[0, 1, 2, 50][rng.below(4)] { computer.remember(option) }
     }
 
-    chosen = after(game, computer.choose(game, level))
+    chosen = game.after(computer.choose(game, level))
     (me, rival) = (game.mover(), game.mover().rival())
     for depth in 0..level.moves_ahead {
       expect can_force_win(chosen, me, depth)
@@ -155,7 +155,7 @@ fn check_endgame(seed: Int, level: Level, players: Level = :easy) {
         == options.all(option => can_force_win(option, rival, depth))
     }
 
-    favorite = after(game, computer.favorite(game, level, moves.listed(game)))
+    favorite = game.after(computer.favorite(game, level, moves.listed(game)))
     expect chosen == favorite
       or first_wins(chosen, level.moves_ahead) != first_wins(favorite, level.moves_ahead)
   }
@@ -180,7 +180,7 @@ test "and in the endgames of better players" {
 fn plain_minimax(game: Game, side: Side, depth: Int) -> Int {
   if depth == 0 or game.winner() is not none { return score(game, side, depth) }
 
-  scores = moves.listed(game).map(move => plain_minimax(after(game, move), side, depth - 1))
+  scores = moves.listed(game).map(move => plain_minimax(game.after(move), side, depth - 1))
   (if game.mover() == side { scores.max() } else { scores.min() })
     else panic("wading is always listed")
 }

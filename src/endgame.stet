@@ -1,5 +1,4 @@
 // Works out who can force a win within a few moves, counting every fair route for both builders.
-import ./computer { after }
 import ./game { Game, Move }
 import ./moves
 import ./timber { Side }
@@ -10,12 +9,12 @@ pub fn better_moves(game: Game, to_beat: Move, depth: Int) -> List<Move> {
   claim every move in result { game.refusal(move) is none }
 
   side = game.mover()
-  to_exceed = outcome(after(game, to_beat), side, depth - 1, -depth, depth)
+  to_exceed = outcome(game.after(to_beat), side, depth - 1, -depth, depth)
   best = outcome(game, side, depth, to_exceed, depth)
   if best == to_exceed { return [] }
 
   moves.to_every_position(game).filter(move => {
-    outcome(after(game, move), side, depth - 1, best - 1, best) == best
+    outcome(game.after(move), side, depth - 1, best - 1, best) == best
   })
 }
 
@@ -32,7 +31,7 @@ fn outcome(game: Game, side: Side, depth: Int, floor: Int, ceiling: Int) -> Int 
   is_own_turn = game.mover() == side
   var low = floor, high = ceiling
   for move in moves.to_every_position(game) {
-    outlook = outcome(after(game, move), side, depth - 1, low, high)
+    outlook = outcome(game.after(move), side, depth - 1, low, high)
     if is_own_turn { low = outlook } else { high = outlook }
     if low == high { break }
   }

@@ -340,4 +340,11 @@ pub fn Game.play(edit self, move: Move) {
   builder.turns_spent = Size.of(builder.turns_spent + cost) else turn_count_is_full()
 }
 
+// The position that a fair move leads to.
+pub fn Game.after(self, move: Move) -> Game {
+  var next = self
+  next.play(move) catch _ { panic("only a fair move leads anywhere") }
+  next
+}
+
 fn turn_count_is_full() -> never { panic("no game lasts 2^56 turns") }

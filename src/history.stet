@@ -1,5 +1,4 @@
 // A game, and every move that led to it.
-import ./computer { Computer, after }
 import ./fairness { is_fair }
 import ./game { Game, Move, Refusal }
 
@@ -37,7 +36,7 @@ pub type History { pub readonly steps: List<Step>, pub readonly game: Game }
   // Each position comes from the one before it, by a fair move.
   claim every i, step in @steps {
     is_fair(step.before, step.before.mover(), step.move)
-      and after(step.before, step.move)
+      and step.before.after(step.move)
         == if i + 1 < @steps.size { @steps[i + 1].before } else { @game }
   }
 
@@ -58,7 +57,7 @@ pub fn History.play(edit self, move: Move) {
   spec was = old self
   claim succeeds == (was.game.refusal(move) is none)
   claim if succeeds {
-    @game == after(was.game, move) and @steps == was.steps + [Step { before: was.game, move }]
+    @game == was.game.after(move) and @steps == was.steps + [Step { before: was.game, move }]
   } else {
     identical(self, was)
   }
@@ -127,12 +126,4 @@ pub fn History.put_back(edit self, taken: [Step]) -> Size {
   }
 
   taken.size
-}
-
-// The computer that has watched these moves. It's made afresh for each choice, so that it can't
-// remember anything but the moves that stand.
-pub fn History.computer(self, seed: Int) -> Computer {
-  var watcher = Computer.new(seed)
-  for count in 1..=@steps.size { watcher.remember(@game_after(count)) }
-  watcher
 }

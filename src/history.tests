@@ -1,3 +1,4 @@
+import ./computer { Computer }
 import ./fixtures { game_after, lift, lift_from_rack, random_history, road }
 import ./layout
 import ./moves
@@ -15,7 +16,7 @@ test "it has every position, and a computer that has seen each one but the first
     games.push(game)
   }
 
-  expect history.game == game and history.computer(seed) == watcher
+  expect history.game == game and Computer.watching(history, seed) == watcher
   expect List.filled_by(history.steps.size + 1, count => history.game_after(count)) == games
 }
 

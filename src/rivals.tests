@@ -1,7 +1,7 @@
 // Rivals who only try to keep the computer from winning. They never load a brick, so a game against
 // one only ends if the computer finishes its stack.
 import random
-import ./computer { Level, after }
+import ./computer { Level }
 import ./fixtures { play_out }
 import ./game { Builder, Game, Move }
 import ./moves
@@ -38,7 +38,7 @@ fn Rival.liking(self, game: Game, side: Side) -> Int {
 fn Rival.choose(self, game: Game, edit rng: random.Rng) -> Move {
   var choices = moves.listed(game).filter(move => not (move is :wheel(_, bricks) and bricks > 0))
   rng.shuffle(edit choices)
-  choices.max_by(move => @liking(after(game, move), game.mover()))
+  choices.max_by(move => @liking(game.after(move), game.mover()))
     else panic("wading is always listed")
 }
 

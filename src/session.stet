@@ -1,5 +1,5 @@
 // A game as a conversation: it takes the lines that are typed, and returns the lines to print.
-import ./computer { Level, after }
+import ./computer { Computer, Level }
 import ./game { Game, Move }
 import ./help
 import ./history { History, Step, fits, is_put_back, retraces }
@@ -111,7 +111,7 @@ pub fn Session.respond(edit self, line: Str) -> Text? {
   } else {
     identical(self, Session { ..before, has_quit: @has_quit }) or any move: Move {
       before.game().refusal(move) is none
-        and @game() == after(before.game(), move)
+        and @game() == before.game().after(move)
         and is_recorded(before, move, self)
         and is_replaced(before, self)
     }
@@ -293,7 +293,7 @@ pub fn Session.play_computer(edit self, level: Level) -> Text {
   spec before = old self
   claim any move: Move {
     before.game().refusal(move) is none
-      and @game() == after(before.game(), move)
+      and @game() == before.game().after(move)
       and is_recorded(before, move, self)
   }
 
@@ -302,11 +302,18 @@ pub fn Session.play_computer(edit self, level: Level) -> Text {
   @play(@choose(level)) catch _ { panic("the computer only chooses fair moves") }
 }
 
-fn Session.choose(self, level: Level) -> Move { @history.computer(@seed).choose(@game(), level) }
+fn Session.choose(self, level: Level) -> Move {
+  Computer.watching(@history, @seed).choose(@game(), level)
+}
 
 fn Session.play(edit self, move: Move) -> Text {
   claim succeeds == ((old @history.game).refusal(move) is none)
-  claim if succeeds { @game() == after(old @history.game, move) } else { identical(self, old self) }
+  claim if succeeds {
+    @game() == (old @history.game).after(move)
+  } else {
+    identical(self, old self)
+  }
+
   claim if succeeds { is_recorded(old self, move, self) }
   claim @has_quit == old @has_quit and @waiting == old @waiting
 

@@ -1,5 +1,4 @@
 import random
-import ./computer { Computer }
 import ./fixtures { game_after, random_game, road }
 import ./layout
 import ./moves
@@ -134,7 +133,7 @@ test "a fair move that's typed is made, by the very route that's spelled out" (
 fn check_made(game: Game, line: Str, move: Move) {
   var session = Session.new(game, :human, :human, seed: 0)
   _ = session.respond(line)
-  expect session.game() == after(game, move)
+  expect session.game() == game.after(move)
 }
 
 test "doubling back puts the span ahead in use" {
