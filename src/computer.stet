@@ -6,6 +6,7 @@ import ./game { Builder, Game, Move }
 import ./history { History }
 import ./moves
 import ./planner
+import ./search { Search }
 import ./site { Gap, Length }
 import ./timber { Plank, Side, plank_count }
 
@@ -111,13 +112,14 @@ fn Computer.favorite(self, game: Game, level: Level, take candidates: List<Move>
   var rng = random.stream(@seed, game.builder(side).turns_spent)
   rng.shuffle(edit candidates)
 
+  search = Search { side, options: moves.listed, score }
   var best: Move = :wade, best_score = Int.min_value()
   for move in candidates {
     next = game.after(move)
 
     // Charging for the work that's left now stops it from putting a good move off until later.
     penalty = finish_time(next, side) + repeat_penalty * @repeats(next)
-    outlook = search(next, side, level.moves_ahead - 1, best_score + penalty, Int.max_value())
+    outlook = search.outlook(next, level.moves_ahead - 1, best_score + penalty, Int.max_value())
     if outlook - penalty > best_score {
       best = move
       best_score = outlook - penalty
@@ -127,25 +129,8 @@ fn Computer.favorite(self, game: Game, level: Level, take candidates: List<Move>
   best
 }
 
-// Minimax with alpha-beta pruning. Returns the score for `side`, limited to `floor..=ceiling`.
-fn search(game: Game, side: Side, depth: Int, floor: Int, ceiling: Int) -> Int {
-  if depth == 0 or game.winner() is not none {
-    return score(game, side, depth).clamp(floor, ceiling)
-  }
-
-  is_own_turn = game.mover() == side
-  var low = floor, high = ceiling
-  for move in moves.listed(game) {
-    outlook = search(game.after(move), side, depth - 1, low, high)
-    if is_own_turn { low = outlook } else { high = outlook }
-    if low == high { break }
-  }
-
-  if is_own_turn { low } else { high }
-}
-
 // A win with more moves to spare is a sooner one, and is never put off to avoid a repeat.
-fn score(game: Game, side: Side, moves_to_spare: Int) -> Int {
+pub fn score(game: Game, side: Side, moves_to_spare: Int) -> Int {
   if game.winner() is some(winner) {
     margin = win * (1 + moves_to_spare)
     return if winner == side { margin } else { -margin }

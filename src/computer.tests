@@ -177,19 +177,6 @@ test "and in the endgames of better players" {
   check_endgame(each(0..20), each(Level.normal, Level.hard), players: :normal)
 }
 
-fn plain_minimax(game: Game, side: Side, depth: Int) -> Int {
-  if depth == 0 or game.winner() is not none { return score(game, side, depth) }
-
-  scores = moves.listed(game).map(move => plain_minimax(game.after(move), side, depth - 1))
-  (if game.mover() == side { scores.max() } else { scores.min() })
-    else panic("wading is always listed")
-}
-
-test "pruning doesn't change a score" (seed: Int, turns: u8, side: Side) {
-  game = random_game(seed, turns)
-  expect search(game, side, 3, Int.min_value(), Int.max_value()) == plain_minimax(game, side, 3)
-}
-
 fn winner_of(seed: Int, ruby: Level, otto: Level, move_limit: Int = 300) -> Side? {
   computer_game(seed, ruby, otto, move_limit).game.winner()
 }
