@@ -2,13 +2,13 @@
 // estimates for both builders, so it steals a plank when that sets its rival back enough.
 import random
 import ./endgame
-import ./game { Builder, Game, Move }
+import ./game { Game, Move }
 import ./history { History }
 import ./moves
 import ./planner
 import ./search { Search }
-import ./site { Gap, Length }
-import ./timber { Plank, Side, plank_count }
+import ./sightings { Sightings }
+import ./timber { Side }
 
 pub table Level | moves_ahead: Int {
   easy          | 2
@@ -24,50 +24,9 @@ const rival_weight = 1
 const repeat_penalty = 1_000_000
 const win = 1_000_000_000 * repeat_penalty
 
-// What has to change for a game to be getting anywhere. Carried planks count, or wading to be rid
-// of a useless one would look no different from wheeling it back to the yard.
-data Position {
-  planks_laid: List<Int>,
-  planks_carried: List<Length?>,
-  builders: List<Builder>,
-  mover: Side,
-}
-
-fn Position.of(game: Game) -> Position {
-  Position {
-    planks_laid: Gap.all.map(gap => game.timber.count_at(:laid(gap))),
-    planks_carried: Side.all.map(side => game.timber.carried_by(side)),
-    builders: Side.all.map(side => Builder {
-      ..game.builder(side),
-      span_in_use: none,
-      turns_spent: 0,
-    }),
-    mover: game.mover(),
-  }
-}
-
-// All that the rules depend on. Turns only matter by how far one builder is ahead.
-data ExactPosition { planks: [Plank; plank_count], ruby: Builder, otto: Builder, lead: Int }
-
-fn ExactPosition.of(game: Game) -> ExactPosition {
-  ExactPosition {
-    planks: game.timber.planks,
-    ruby: Builder { ..game.ruby, turns_spent: 0 },
-    otto: Builder { ..game.otto, turns_spent: 0 },
-    lead: game.ruby.turns_spent - game.otto.turns_spent,
-  }
-}
-
-// A position only comes up this often in a standoff, where the moves that avoid it lose.
-const standoff_repeats = 10
-
 // It steers clear of positions that it has seen, unless the game is at stake. Otherwise it could
 // take the same plank for ever, and never build.
-pub type Computer {
-  seed: Int,
-  times_seen: Map<Position, Int> = Map(),
-  times_seen_exactly: Map<ExactPosition, Int> = Map(),
-}
+pub type Computer { seed: Int, seen: Sightings = Sightings.new() }
 
 pub fn Computer.new(seed: Int) -> Computer { Computer { seed } }
 
@@ -79,19 +38,7 @@ pub fn Computer.watching(history: History, seed: Int) -> Computer {
   watcher
 }
 
-pub fn Computer.remember(edit self, game: Game) {
-  @times_seen.increment(Position.of(game))
-  @times_seen_exactly.increment(ExactPosition.of(game))
-}
-
-// The way out of a standoff may differ from a repeat only by a plank's length or a span in use, so
-// there it tells such positions apart.
-fn Computer.repeats(self, game: Game) -> Int {
-  alike = @times_seen.get(Position.of(game)) else 0
-  if alike < standoff_repeats { return alike }
-
-  standoff_repeats + (@times_seen_exactly.get(ExactPosition.of(game)) else 0)
-}
+pub fn Computer.remember(edit self, game: Game) { @seen.add(game) }
 
 pub fn Computer.choose(self, game: Game, level: Level) -> Move {
   require game.winner() is none
@@ -118,7 +65,7 @@ fn Computer.favorite(self, game: Game, level: Level, take candidates: List<Move>
     next = game.after(move)
 
     // Charging for the work that's left now stops it from putting a good move off until later.
-    penalty = finish_time(next, side) + repeat_penalty * @repeats(next)
+    penalty = finish_time(next, side) + repeat_penalty * @seen.repeats(next)
     outlook = search.outlook(next, level.moves_ahead - 1, best_score + penalty, Int.max_value())
     if outlook - penalty > best_score {
       best = move

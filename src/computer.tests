@@ -1,6 +1,6 @@
 import ./fixtures { as_record, computer_game, game_after, random_game, road, way_out }
 import ./record
-import ./site { Spot }
+import ./site { Gap, Spot }
 
 // Both builders are in the yard with three bricks to go, and the road is whole.
 fn last_trip() -> Game {
