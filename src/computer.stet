@@ -51,7 +51,8 @@ pub fn Computer.choose(self, game: Game, level: Level) -> Move {
   if better.is_empty() { favorite } else { @favorite(game, level, better) }
 }
 
-fn Computer.favorite(self, game: Game, level: Level, take candidates: List<Move>) -> Move {
+// The candidate that looks best by the estimates.
+pub fn Computer.favorite(self, game: Game, level: Level, take candidates: List<Move>) -> Move {
   claim result == :wade or (old candidates).has(result)
 
   // Ties are broken by the seed and the turn alone, so asking for a hint doesn't change the game.
