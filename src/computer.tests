@@ -12,11 +12,11 @@ fn last_trip() -> Game {
   game
 }
 
-test "it makes a winning delivery" {
+test "the computer makes a winning delivery" {
   expect Computer.new(0).choose(last_trip(), each(Level.all)) == :wheel(way_out, 3)
 }
 
-test "it steals a plank to stop a winning delivery" {
+test "the computer steals a plank to stop a winning delivery" {
   var game = last_trip()
   game.play(:wheel([:yard, :a], 3))
   theft = Computer.new(0).choose(game, each(Level.all))
@@ -26,7 +26,7 @@ test "it steals a plank to stop a winning delivery" {
   expect moves.listed(game).all(move => game.after(move).winner() is none)
 }
 
-test "it avoids a position that it has seen" {
+test "the computer avoids a position that it has seen" {
   game = game_after(road, [])
   var computer = Computer.new(0)
   favorite = computer.choose(game, :normal)
@@ -37,7 +37,10 @@ test "it avoids a position that it has seen" {
 }
 
 // The one way out of a standoff may look just like a move that leads back into it.
-test "if it has seen them all many times, it tries each move in turn" (seed: Int, turns: u8) {
+test "if it has seen every outcome many times, the computer tries each move in turn" (
+  seed: Int,
+  turns: u8,
+) {
   set_time_limit(120s)
   game = random_game(seed, turns % 32)
   if Side.all.any(side => game.builder(side).stack >= 6) { return }  // A win may be in sight.
@@ -71,7 +74,7 @@ const ruby_threatens = """
   lift ef long, wheel b 0, lay ef
   """
 
-test "it stops a winning delivery, even by a move that looks like a repeat" {
+test "the computer stops a winning delivery, even by a move that looks like a repeat" {
   expect choice_after(ruby_threatens, each(Level.all)) == :wheel([:b, :yard, :c, :f], 0)
 }
 
@@ -86,7 +89,7 @@ const ruby_can_force = """
   lift bc long, wheel c 0, lay bc, lay yc, lift bc short, lift bc long, lay bc
   """
 
-test "it takes a sure win, even by a move that looks like a repeat" {
+test "the computer takes a sure win, even by a move that looks like a repeat" {
   expect choice_after(ruby_can_force, each(Level.normal, Level.hard)) == :lay(:b_c)
 }
 
@@ -94,7 +97,7 @@ fn winner_of(seed: Int, ruby: Level, otto: Level, move_limit: Int = 300) -> Side
   computer_game(seed, ruby, otto, move_limit).game.winner()
 }
 
-test "games end, and normal mostly beats easy from either side" {
+test "games between computers end, and normal mostly beats easy from either side" {
   set_time_limit(120s)
   var wins = 0
   for seed in 0..10 {

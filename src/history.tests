@@ -3,7 +3,7 @@ import ./fixtures { game_after, lift, lift_from_rack, random_history, road }
 import ./layout
 import ./moves
 
-test "it has every position, and a computer that has seen each one but the first" (
+test "a history has every position, and a computer that watches it sees all but the first" (
   seed: Int,
   turns: u8,
 ) {

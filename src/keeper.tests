@@ -54,7 +54,7 @@ test "a full disk leaves the last record, and the next update catches up" {
   expect keeper.update(() => "three") is none and io.read_text("game") == "three"
 }
 
-test "so it does whichever step of a write fails, even one after the file is replaced" {
+test "saving catches up whichever step of a write fails, even one after the file is replaced" {
   var keeper = kept_in("game", "one")
   Fs.failing_changes = [each(0..20)]
   for record in ["two", "three", "four"] {
@@ -68,7 +68,7 @@ test "so it does whichever step of a write fails, even one after the file is rep
   expect keeper.update(() => "five") is none and io.read_text("game") == "five"
 }
 
-test "and even if the file can't then be read, to see whether it was replaced" {
+test "saving catches up after a failed write, even if the file couldn't be read back" {
   var keeper = kept_in("game", "one")
   Fs.failing_calls = [each(0..60), 0, 0, 0, 0, 0, 0, 0, 0]
   _ = keeper.update(() => "two")

@@ -13,7 +13,7 @@ test "any seed lays five single planks, and none to the wall" (seed: Int) {
   check_layout(from_seed(seed))
 }
 
-test "so do the first ten thousand seeds" {
+test "the first ten thousand seeds each lay five single planks, and none to the wall" {
   for seed in 0..10_000 { check_layout(from_seed(seed)) }
 }
 

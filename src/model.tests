@@ -240,12 +240,12 @@ fn check_whole_game(seed: Int) -> List<(Game, Move)> {
   history
 }
 
-test "they agree over a whole game, to the win and after it" (seed: Int) {
+test "the rules and the model agree over a whole game, to the win and after it" (seed: Int) {
   set_time_limit(120s)
   _ = check_whole_game(seed)
 }
 
-test "those games reach the cases that short ones miss" {
+test "the model's whole games reach the cases that short ones miss" {
   set_time_limit(120s)
   games = List.filled_by(80, check_whole_game)
   for side in Side.all {

@@ -5,7 +5,10 @@ test "every listed move reads back as it's written" (seed: Int, turns: u8) {
   for move in moves.listed(game) { expect parse(game, write_without_route(move)) == move }
 }
 
-test "so does a hint's, which only has a route if it isn't listed" (seed: Int, turns: u8) {
+test "a hint reads back as its move, and only has a route if that isn't listed" (
+  seed: Int,
+  turns: u8,
+) {
   game = random_game(seed, turns)
   for move in moves.to_every_position(game) {
     expect parse(game, write_for_hint(game, move)) == move

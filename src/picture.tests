@@ -1,6 +1,6 @@
 import ./fixtures { game_after, lift, lift_from_rack, random_game, road }
 
-test "a game in progress" {
+test "a game in progress is drawn with its spans, marks and standings" {
   game = game_after(road, [
     lift_from_rack(:long),
     :wheel([:yard, :a, :d, :e, :wall], 3),

@@ -18,7 +18,7 @@ test "a record edited by hand is read, and written in full" {
     == opening + "wheel yard-c-f 3\nlift b-c long\nwheel f-c 3\nlay yard-b\nwade\n"
 }
 
-test "the players can be replaced" {
+test "a record's players can be replaced" {
   expect write(read(opening, ruby: :easy)) == opening.replace("human", "easy")
   expect write(read(opening, otto: :human)) == opening.replace("normal", "human")
   expect read(opening.replace("normal", "mud"), otto: :human) fails BadLine { number: 4, .. }
@@ -46,7 +46,7 @@ test "the first bad or missing line of the opening is named" {
   check_refused("planks record\nseed 1\nruby easy\nwade\n", 4, "Expected otto {players}")
 }
 
-test "so is the first line that isn't a fair move" {
+test "a record's first line that isn't a fair move is named" {
   for line in ["undo", "quit", "save x", "seed 1", "# a note", "wade wade"] {
     check_refused("{opening}wade\n\n{line}\nmud\n", 7, "That isn't a move.")
   }

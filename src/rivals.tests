@@ -57,7 +57,7 @@ fn beats(rival: Rival, level: Level, side: Side, seed: Int) -> Bool {
 }
 
 // In each of these it once wheeled a plank to and fro for ever, with nowhere to lay it.
-test "it gets rid of a plank that's no use" {
+test "the computer gets rid of a plank that's no use" {
   set_time_limit(120s)
   expect beats(:hoarder, :normal, :ruby, seed: 15)
   expect beats(:hoarder, :easy, :otto, seed: 38)
@@ -65,17 +65,17 @@ test "it gets rid of a plank that's no use" {
   expect beats(:spoiler, :easy, :otto, seed: 141)
 }
 
-test "the easy computer finishes against any of them, on any site" (seed: Int, side: Side) {
+test "the easy computer finishes against every rival, on any site" (seed: Int, side: Side) {
   set_time_limit(120s)
   for rival in Rival.all { expect beats(rival, :easy, side, seed) }
 }
 
-test "so does the normal one, on ten sites" {
+test "the normal computer finishes against every rival, on ten sites" {
   set_time_limit(120s)
   expect beats(each(Rival.all), :normal, each(Side.all), seed: each(0..10))
 }
 
-test "so does the hard one, on one" {
+test "the hard computer finishes against every rival, on one site" {
   set_time_limit(120s)
   expect beats(each(Rival.all), :hard, :otto, seed: 1)
 }

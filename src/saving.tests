@@ -50,7 +50,8 @@ test "a kept file that's restored from a copy is left alone" with scenarios {
   })
 }
 
-test "so is one whose last line is deleted, or that a second game has undone" with scenarios {
+test "a kept file is left alone if its last line is deleted, or a second game undoes a move"
+    with scenarios {
   with_program(() => {
     game = start_command("--seed 1 --otto human")
     for line in ["save game.txt", "wheel f 3", "wheel a 3"] { _ = ask(game, line) }
@@ -201,7 +202,8 @@ test "a game that's suspended as it writes doesn't hold up another on that file"
   })
 }
 
-test "nor does one that's suspended in its first save" with scenarios {
+test "a game that's suspended in its first save doesn't hold up another under that name"
+    with scenarios {
   with_program(() => {
     _ = suspending("--seed 2", "save game.txt\n", () => {
       told = ask(start_command("--seed 1"), "save game.txt")
@@ -210,7 +212,8 @@ test "nor does one that's suspended in its first save" with scenarios {
   })
 }
 
-test "the computer's replies don't each wait too, and saving catches up later" with scenarios {
+test "the computer's replies don't each wait for a busy file, and saving catches up later"
+    with scenarios {
   with_program(() => {
     write_file("game.txt", opening)
 

@@ -35,7 +35,7 @@ test "any line is answered" (verb: Verb, rest: Text) {
 
 type Word = spot(Spot) | number(Int) | rack | long
 
-test "so is any line of the game's own words, in the middle of a game" (
+test "any line of the game's own words is answered, in the middle of a game" (
   seed: Int,
   turns: u8,
   lines: List<(Verb, List<Word>)>,
@@ -177,7 +177,7 @@ test "undo takes back a person's move and the computer's replies, until there ar
   check_refused(edit session, "undo", "There's nothing to take back.")
 }
 
-test "between two people, it takes back one move" {
+test "between two people, undo takes back one move" {
   var session = against(:human)
   _ = session.respond("wade")
   waded = session
