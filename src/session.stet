@@ -1,4 +1,6 @@
 // A game as a conversation: it takes the lines that are typed, and returns the lines to print.
+part session_spec
+
 import ./computer { Computer, Level }
 import ./game { Game, Move }
 import ./help
@@ -98,6 +100,7 @@ pub fn Session.prompt(self) -> Text {
   "Turn {@game().builder(side).turns_spent + 1}. Your move, {side.title} ({picture.marker(side)})."
 }
 
+// Answers any line but `save`, which main hands to the keeper, since a session touches no files.
 pub fn Session.respond(edit self, line: Str) -> Text? {
   proved require not @is_over() and @computer_level() is none
 
@@ -140,20 +143,17 @@ pub fn Session.respond(edit self, line: Str) -> Text? {
     "redo" => @redo()
     "moves" => narration.list_moves(@game())
     "hint" => "Try: {notation.write_for_hint(@game(), @choose(:hard))}"
-    else => {
-      move = notation.parse(@game(), command) catch mistake { return mistake.message }
-      replaced = @next_waiting()
-      told = @play(move) catch refusal { return narration.explain(refusal) }
-      if replaced is some(at) { _ = @waiting.remove(at) }
-      @forget_replies()
-      told
-    }
+    else => @play_typed(command)
   }
 }
 
-// The move follows all the earlier ones, with the position that it was made from.
-spec fn is_recorded(before: Session, move: Move, now: Session) -> Bool {
-  now.history.steps == before.history.steps + [Step { before: before.history.game, move }]
+fn Session.play_typed(edit self, line: Str) -> Text {
+  move = notation.parse(@game(), line) catch mistake { return mistake.message }
+  replaced = @next_waiting()
+  told = @play(move) catch refusal { return narration.explain(refusal) }
+  if replaced is some(at) { _ = @waiting.remove(at) }
+  @forget_replies()
+  told
 }
 
 // Finds the latest undo that took back a move of the builder whose turn it is.
@@ -170,39 +170,8 @@ fn Session.next_waiting(self) -> Int? {
   @waiting.find_last_where(taken => taken[0].before.mover() == side)
 }
 
-// What's waiting, apart from the mover's next move and the replies to it.
-spec fn waiting_after_next(session: Session) -> [List<Step>] {
-  at = session.next_waiting() else return session.waiting
-  session.waiting[..at] + session.waiting[at + 1..]
-}
-
-// The mover's next waiting move is forgotten, and so are all of the computer's. The rest of the
-// people's moves keep waiting, in their order.
-spec fn is_replaced(before: Session, now: Session) -> Bool {
-  rest = waiting_after_next(before)
-  now.waiting.size == rest.size and every i, taken in now.waiting { taken == rest[i][..1] }
-}
-
 fn Session.forget_replies(edit self) {
   for edit taken in @waiting { taken.truncate(1) }
-}
-
-// The latest move of a person waits with all that followed, and the game is as it was before it.
-// If no person has moved, nothing has changed.
-spec fn is_undone(before: Session, now: Session) -> Bool {
-  steps = before.history.steps
-  kept = now.history.steps.size
-  if every step in steps { before.player(step.before.mover()) != :human } { return now == before }
-
-  kept < steps.size
-    and now.history.steps == steps[..kept]
-    and now.history.game == steps[kept].before
-    and now.waiting.size == before.waiting.size + 1
-    and now.waiting[..before.waiting.size] == before.waiting
-    and now.waiting[before.waiting.size] == steps[kept..]
-    and every i in kept..steps.size {
-      (before.player(steps[i].before.mover()) == :human) == (i == kept)
-    }
 }
 
 fn Session.undo(edit self) -> Text {
@@ -217,16 +186,6 @@ fn Session.undo(edit self) -> Text {
   @waiting.push(copy @history.steps[kept..])
   @history.rewind(kept)
   "Took back {narration.move_count(taken_back)}.\n{@map()}"
-}
-
-// The mover's next waiting move is put back, with the replies to it as far as they fit, and they no
-// longer wait. If there's no such move, or it doesn't fit, nothing has changed.
-spec fn is_redone(before: Session, now: Session) -> Bool {
-  at = before.next_waiting() else return now == before
-  taken = before.waiting[at]
-  if not fits(taken[0], before.history.game) { return now == before }
-
-  is_put_back(before.history, taken, now.history) and now.waiting == waiting_after_next(before)
 }
 
 // An undo's first move is a person's, which keeps waiting if it doesn't fit. The rest are the
@@ -248,42 +207,6 @@ fn Session.redo(edit self) -> Text {
 
   _ = @waiting.remove(at)
   @with_map(story)
-}
-
-// Undos that take moves back, followed at once by as many redos, leave the game, its history and
-// what's waiting as they were. The lists have each session on the way there, and on the way back.
-pub proof fn redos_reverse_undos(undoing: [Session], redoing: [Session]) {
-  spec count = undoing.size - 1
-
-  require count >= 0 and redoing.size == undoing.size and redoing[0] == undoing[count]
-  require every i in 0..count {
-    is_undone(undoing[i], undoing[i + 1]) and undoing[i + 1].history != undoing[i].history
-  }
-
-  require every i in 0..count { is_redone(redoing[i], redoing[i + 1]) }
-
-  claim redoing[count].history == undoing[0].history
-    and redoing[count].waiting == undoing[0].waiting
-
-  if count > 0 {
-    redos_reverse_undos(undoing[1..], redoing[..count])
-    redo_reverses_undo(undoing[0], undoing[1], redoing[count - 1], redoing[count])
-  }
-}
-
-proof fn redo_reverses_undo(start: Session, undone: Session, ready: Session, redone: Session) {
-  require is_undone(start, undone) and undone.history != start.history
-  require ready.history == undone.history and ready.waiting == undone.waiting
-  require is_redone(ready, redone)
-
-  claim redone.history == start.history and redone.waiting == start.waiting
-
-  retraces(
-    start.history,
-    ready.history,
-    redone.history,
-    start.history.steps.size - ready.history.steps.size,
-  )
 }
 
 pub fn Session.play_computer(edit self, level: Level) -> Text {
