@@ -1,9 +1,13 @@
 // A game, and every move that led to it.
 import ./fairness { is_fair }
 import ./game { Game, Move, Refusal }
+import ./timber { Side }
 
 // A move, and the position that it was made from.
 pub data Step { before: Game, move: Move }
+
+// The builder who made the move.
+pub fn Step.side(self) -> Side { @before.mover() }
 
 // It's the same builder's turn, the move is fair, and a lay would put down a plank just as long.
 pub spec fn fits(step: Step, game: Game) -> Bool {
@@ -24,7 +28,7 @@ pub type Misfit = out_of_turn | unfair(Refusal) | other_plank
 pub fn Step.misfit(self, game: Game) -> Misfit? {
   claim (result is none) == fits(self, game)
 
-  side = @before.mover()
+  side = @side()
   if game.mover() != side { return :out_of_turn }
   if game.refusal(@move) is some(refusal) { return :unfair(refusal) }
 

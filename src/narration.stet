@@ -5,6 +5,7 @@ import ./moves
 import ./notation { gap_name }
 import ./site { Gap, Spot }
 import ./timber { Plank }
+import ./waiting { RedoRefusal }
 
 pub fn describe(before: Game, move: Move, after: Game) -> Text {
   deed = match move {
@@ -89,8 +90,15 @@ pub fn explain(refusal: Refusal) -> Text {
   }
 }
 
-pub fn explain_misfit(step: Step, misfit: Misfit) -> Text {
-  side = step.before.mover()
+pub fn explain_redo(refusal: RedoRefusal) -> Text {
+  match refusal {
+    :nothing_waiting => "There's nothing to put back."
+    :misfit(step, misfit) => explain_misfit(step, misfit)
+  }
+}
+
+fn explain_misfit(step: Step, misfit: Misfit) -> Text {
+  side = step.side()
   reason: Text = match misfit {
     :out_of_turn => "It's {side.rival().title}'s turn."
     :unfair(:not_a_journey) => "You aren't where it starts."

@@ -9,6 +9,7 @@ import ./narration
 import ./notation
 import ./picture
 import ./timber { Side }
+import ./waiting { Undone, Waiting }
 
 pub table Player | level: Level? {
   human          | none
@@ -22,17 +23,14 @@ pub type Session {
   pub readonly ruby: Player,
   pub readonly otto: Player,
   pub readonly seed: Int,
-  // The moves that each undo took back, with the latest undo's last. The computer's only wait
-  // until a move is typed, so they only ever go back in the game that they were made in.
-  waiting: List<List<Step>> = [],
+  pub readonly waiting: Waiting = Waiting.new(),
   has_quit: Bool = false,
 }
   // Each undo took one move of a person, and then only the computer's. So `redo`, which puts the
   // first back or changes nothing, never loses a person's move.
-  claim every taken in @waiting {
-    not taken.is_empty() and every i, step in taken {
-      ((if step.before.mover() == :ruby { @ruby } else { @otto }) == :human) == (i == 0)
-    }
+  claim every undone in @waiting.undos {
+    is_by_a_person(undone.own, @ruby, @otto)
+      and every reply in undone.replies { not is_by_a_person(reply, @ruby, @otto) }
   }
   // Neither builder changes hands during a session, and its seed stays the same.
   claim every method {
@@ -121,8 +119,9 @@ pub fn Session.respond(edit self, line: Str) -> Text? {
   }
 
   // Whatever one person types, the other's moves keep waiting.
-  claim every taken in before.waiting {
-    taken[0].before.mover() == before.game().mover() or any kept in @waiting { kept[0] == taken[0] }
+  claim every undone in before.waiting.undos {
+    undone.own.before.mover() == before.game().mover()
+      or any kept in @waiting.undos { kept.own == undone.own }
   }
 
   claim @has_quit == (line.trim().lower_ascii() == "quit")
@@ -149,29 +148,10 @@ pub fn Session.respond(edit self, line: Str) -> Text? {
 
 fn Session.play_typed(edit self, line: Str) -> Text {
   move = notation.parse(@game(), line) catch mistake { return mistake.message }
-  replaced = @next_waiting()
-  told = @play(move) catch refusal { return narration.explain(refusal) }
-  if replaced is some(at) { _ = @waiting.remove(at) }
-  @forget_replies()
-  told
-}
-
-// Finds the latest undo that took back a move of the builder whose turn it is.
-fn Session.next_waiting(self) -> Int? {
-  spec mover = @game().mover()
-  claim if result is some(at) {
-    0 <= at < @waiting.size
-      and every i in at..@waiting.size { (@waiting[i][0].before.mover() == mover) == (i == at) }
-  } else {
-    every taken in @waiting { taken[0].before.mover() != mover }
-  }
-
   side = @game().mover()
-  @waiting.find_last_where(taken => taken[0].before.mover() == side)
-}
-
-fn Session.forget_replies(edit self) {
-  for edit taken in @waiting { taken.truncate(1) }
+  told = @play(move) catch refusal { return narration.explain(refusal) }
+  @waiting.give_way(side)
+  told
 }
 
 fn Session.undo(edit self) -> Text {
@@ -180,32 +160,21 @@ fn Session.undo(edit self) -> Text {
   // The computer can't replay the moves before the person has had a say.
   claim if self != old self { @computer_level() is none and @game().winner() is none }
 
-  kept = @history.steps.find_last_where(step => @player(step.before.mover()) == :human)
+  kept = @history.steps.find_last_where(step => @player(step.side()) == :human)
     else return "There's nothing to take back."
   taken_back = @history.steps.size - kept
-  @waiting.push(copy @history.steps[kept..])
-  @history.rewind(kept)
+  @waiting.take_back(edit @history, kept)
   "Took back {narration.move_count(taken_back)}.\n{@map()}"
 }
 
-// An undo's first move is a person's, which keeps waiting if it doesn't fit. The rest are the
-// computer's replies to it.
 fn Session.redo(edit self) -> Text {
   claim is_redone(old self, self)
 
-  if @waiting.is_empty() { return "There's nothing to put back." }
-
-  // If only the other person's moves are waiting, the next of those is refused as out of turn.
-  at = @next_waiting() else (@waiting.size - 1)
-  taken = @waiting[at]
-  if taken[0].misfit(@game()) is some(misfit) { return narration.explain_misfit(taken[0], misfit) }
-
   first = @moves_made()
-  count = @history.put_back(taken)
-  var story = "Put back {narration.move_count(count)}."
-  for i in first..@moves_made() { story += "\n{narration.describe_step(@history, i)}" }
+  @waiting.put_back(edit @history) catch refusal { return narration.explain_redo(refusal) }
 
-  _ = @waiting.remove(at)
+  var story = "Put back {narration.move_count(@moves_made() - first)}."
+  for i in first..@moves_made() { story += "\n{narration.describe_step(@history, i)}" }
   @with_map(story)
 }
 

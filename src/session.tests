@@ -160,6 +160,16 @@ fn let_computer_play(edit session: Session) {
   while session.computer_level() is some(level) { _ = session.play_computer(level) }
 }
 
+// The moves that wait from each undo, with the latest undo's last.
+fn waiting_steps(session: Session) -> List<List<Step>> {
+  session.waiting.undos.map(undone => [undone.own] + undone.replies)
+}
+
+fn check_back_at(session: Session, earlier: Session, waiting: [List<Step>]) {
+  expect Session { ..session, waiting: earlier.waiting } == earlier
+  expect waiting_steps(session) == waiting
+}
+
 test "undo takes back a person's move and the computer's replies, until there are none" {
   var session = against(:easy)
   start = session
@@ -171,9 +181,9 @@ test "undo takes back a person's move and the computer's replies, until there ar
   (earlier, later) = (copy session.history.steps[..2], copy session.history.steps[2..])
 
   expect session.respond("undo") == "Took back 4 moves.\n{second_turn.map()}"
-  expect session == Session { ..second_turn, waiting: [later] }
+  check_back_at(session, second_turn, waiting: [later])
   expect session.respond("UNDO") == "Took back 2 moves.\n{start.map()}"
-  expect session == Session { ..start, waiting: [later, earlier] }
+  check_back_at(session, start, waiting: [later, earlier])
   check_refused(edit session, "undo", "There's nothing to take back.")
 }
 
@@ -184,7 +194,7 @@ test "between two people, undo takes back one move" {
   _ = session.respond("lift rack")
   lifted = copy session.history.steps[1..]
   expect session.respond("undo") == "Took back 1 move.\n{waded.map()}"
-  expect session == Session { ..waded, waiting: [lifted] }
+  check_back_at(session, waded, waiting: [lifted])
 }
 
 test "the computer's opening move can't be taken back" {
@@ -249,7 +259,8 @@ test "after a win, a person can look back and undo, but can't play on" {
 
   ending = copy session.history.steps[last_turn.moves_made()..]
   _ = session.respond("undo")
-  expect session == Session { ..last_turn, waiting: [ending] } and session.outcome() is none
+  check_back_at(session, last_turn, waiting: [ending])
+  expect session.outcome() is none
 }
 
 // The computer takes its turns after each line.
@@ -345,7 +356,9 @@ test "a move that now wins is put back, and the reply to it isn't" {
   var eleven = four_deliveries(2)
   eleven.play(:wade)
   twelve = four_deliveries(3)
-  var session = Session { ..against(:easy), history: twelve, waiting: [copy eleven.steps[12..]] }
+  var waiting = Waiting.new()
+  waiting.take_back(edit eleven, 12)
+  var session = Session { ..against(:easy), history: twelve, waiting }
   session.history.rewind(12)
 
   told = session.respond("redo")
@@ -419,7 +432,7 @@ test "any mix of moves, undos and redos goes as in a plain model" (seed: Int, co
 
     expect deeds_of(session) == deeds
     for side in Side.all {
-      own = session.waiting.filter(taken => taken[0].before.mover() == side)
+      own = waiting_steps(session).filter(taken => taken[0].before.mover() == side)
       expect own.map(taken => taken.map(step => deed_in(step.before, step.move)))
         == waiting[Int(side)]
     }

@@ -2,22 +2,29 @@
 // built.
 part of session
 
+spec fn is_by_a_person(step: Step, ruby: Player, otto: Player) -> Bool {
+  (if step.before.mover() == :ruby { ruby } else { otto }) == :human
+}
+
 // The move follows all the earlier ones, with the position that it was made from.
 spec fn is_recorded(before: Session, move: Move, now: Session) -> Bool {
   now.history.steps == before.history.steps + [Step { before: before.history.game, move }]
 }
 
 // What's waiting, apart from the mover's next move and the replies to it.
-spec fn waiting_after_next(session: Session) -> [List<Step>] {
-  at = session.next_waiting() else return session.waiting
-  session.waiting[..at] + session.waiting[at + 1..]
+spec fn waiting_after_next(session: Session) -> [Undone] {
+  undos = session.waiting.undos
+  at = session.waiting.find_next(session.history.game.mover()) else return undos
+  undos[..at] + undos[at + 1..]
 }
 
 // The mover's next waiting move is forgotten, and so are all of the computer's. The rest of the
 // people's moves keep waiting, in their order.
 spec fn is_replaced(before: Session, now: Session) -> Bool {
   rest = waiting_after_next(before)
-  now.waiting.size == rest.size and every i, taken in now.waiting { taken == rest[i][..1] }
+  now.waiting.undos.size == rest.size and every i, undone in now.waiting.undos {
+    undone.own == rest[i].own and undone.replies.is_empty()
+  }
 }
 
 // The latest move of a person waits with all that followed, and the game is as it was before it.
@@ -25,14 +32,16 @@ spec fn is_replaced(before: Session, now: Session) -> Bool {
 spec fn is_undone(before: Session, now: Session) -> Bool {
   steps = before.history.steps
   kept = now.history.steps.size
+  earlier = before.waiting.undos
   if every step in steps { before.player(step.before.mover()) != :human } { return now == before }
 
   kept < steps.size
     and now.history.steps == steps[..kept]
     and now.history.game == steps[kept].before
-    and now.waiting.size == before.waiting.size + 1
-    and now.waiting[..before.waiting.size] == before.waiting
-    and now.waiting[before.waiting.size] == steps[kept..]
+    and now.waiting.undos.size == earlier.size + 1
+    and now.waiting.undos[..earlier.size] == earlier
+    and now.waiting.undos[earlier.size].own == steps[kept]
+    and now.waiting.undos[earlier.size].replies == steps[kept + 1..]
     and every i in kept..steps.size {
       (before.player(steps[i].before.mover()) == :human) == (i == kept)
     }
@@ -41,11 +50,12 @@ spec fn is_undone(before: Session, now: Session) -> Bool {
 // The mover's next waiting move is put back, with the replies to it as far as they fit, and they no
 // longer wait. If there's no such move, or it doesn't fit, nothing has changed.
 spec fn is_redone(before: Session, now: Session) -> Bool {
-  at = before.next_waiting() else return now == before
-  taken = before.waiting[at]
-  if not fits(taken[0], before.history.game) { return now == before }
+  at = before.waiting.find_next(before.history.game.mover()) else return now == before
+  undone = before.waiting.undos[at]
+  if not fits(undone.own, before.history.game) { return now == before }
 
-  is_put_back(before.history, taken, now.history) and now.waiting == waiting_after_next(before)
+  is_put_back(before.history, [undone.own] + undone.replies, now.history)
+    and now.waiting.undos == waiting_after_next(before)
 }
 
 // Undos that take moves back, followed at once by as many redos, leave the game, its history and
