@@ -124,7 +124,7 @@ Turns, undo and redo (src/session.stet, src/history.stet and src/record.stet):
   that you had before them. When nothing is waiting, or after a win, `redo` changes nothing.
 - `redo` puts back the next waiting move of the builder whose turn it is, with the same route, load
   and length of plank. If there's none, or it can't be made that way, nothing changes. Any replies
-  that wait with it follow in order, as far as they can be made that way.
+  that wait with it all follow, just as they were made.
 - A move that you type forgets your own next waiting move, even if `redo` has refused it, and all of
   the computer's, and no others. Refused moves, the computer's moves and commands other than `undo`
   and `redo` leave what's waiting alone.

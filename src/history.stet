@@ -80,54 +80,22 @@ pub fn History.rewind(edit self, count: Size) {
   @steps.truncate(count)
 }
 
-// The earlier moves stand, and are followed by as many of the taken ones as fit, in their order.
-pub spec fn is_put_back(before: History, taken: [Step], now: History) -> Bool {
-  count = now.steps.size - before.steps.size
-  has_put_back(before, taken, count, now)
-    and (count == taken.size or not fits(taken[count], now.game))
-}
-
-spec fn has_put_back(before: History, taken: [Step], count: Int, now: History) -> Bool {
-  first = before.steps.size
-  0 <= count <= taken.size
-    and now.steps.size == first + count
-    and now.steps[..first] == before.steps
-    and now.game_after(first) == before.game
-    and every i in 0..count {
-      now.steps[first + i].move == taken[i].move and fits(taken[i], now.steps[first + i].before)
-    }
-}
-
-// Put back where they were taken from, the first `count` moves all fit, and lead where they did.
-pub proof fn retraces(whole: History, rewound: History, now: History, count: Int) {
-  spec kept = rewound.steps.size
-
-  require 0 <= count and kept + count <= whole.steps.size
-  require rewound.steps == whole.steps[..kept] and rewound.game == whole.game_after(kept)
-  require is_put_back(rewound, whole.steps[kept..], now)
-
-  claim kept + count <= now.steps.size
-    and now.steps[..kept + count] == whole.steps[..kept + count]
-    and now.game_after(kept + count) == whole.game_after(kept + count)
-
-  if count > 0 {
-    retraces(whole, rewound, now, count - 1)
-    step = whole.steps[kept + count - 1]
-    prove fits(step, step.before)
-  }
-}
-
-// Makes these moves again, up to the first that no longer fits. Returns how many it made.
-pub fn History.put_back(edit self, taken: [Step]) -> Size {
+// Takes back all but this many moves, and returns the rest as a history of their own.
+pub fn History.split_off(edit self, count: Size) -> History {
   spec was = old self
-  claim is_put_back(was, taken, self) and result == @steps.size - was.steps.size
+  require count <= @steps.size
+  claim @steps == was.steps[..count] and @game == was.game_after(count)
+  claim result.steps == was.steps[count..] and result.game == was.game
 
-  for count, step in taken {
-    invariant has_put_back(was, taken, count, self)
+  later = History { steps: copy @steps[count..], game: @game }
+  @rewind(count)
+  later
+}
 
-    if step.misfit(@game) is not none { return count }
-    @play(step.move) catch _ { panic("a move that fits is fair") }
-  }
+pub fn History.append(edit self, later: History) {
+  proved require later.game_after(0) == @game
+  claim @steps == old @steps + later.steps and @game == later.game
 
-  taken.size
+  @steps.extend(later.steps)
+  @game = later.game
 }

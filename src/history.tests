@@ -33,14 +33,15 @@ fn history_of(played: [Move]) -> History {
   history
 }
 
-test "moves are put back as they were, up to the first that no longer fits" {
-  whole = history_of([:wheel([:yard, :a], 2), lift(:medium, :yard_b), :wheel([:a, :d], 2), :wade])
-  var history = history_of([])
-  expect history.put_back(whole.steps) == 4 and history == whole
+test "moves that are split off can be appended again, just as they were" {
+  played: List<Move> = [:wheel([:yard, :a], 2), lift(:medium, :yard_b), :wheel([:a, :d], 2), :wade]
+  kept = each(0..=4)
+  var history = history_of(played)
+  later = history.split_off(kept)
+  expect history == history_of(played[..kept])
 
-  history = history_of([:wheel([:yard, :a], 3)])
-  expect history.put_back(whole.steps[1..]) == 1
-  expect history == history_of([:wheel([:yard, :a], 3), lift(:medium, :yard_b)])
+  history.append(later)
+  expect history == history_of(played)
 }
 
 test "a move only fits if it's fair, and is made by the same builder with the same plank" {

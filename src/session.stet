@@ -4,7 +4,7 @@ part session_spec
 import ./computer { Computer, Level }
 import ./game { Game, Move }
 import ./help
-import ./history { History, Step, fits, is_put_back, retraces }
+import ./history { History, Step, fits }
 import ./narration
 import ./notation
 import ./picture
@@ -30,8 +30,9 @@ pub type Session {
   // first back or changes nothing, never loses a person's move.
   claim every undone in @waiting.undos {
     is_by_a_person(undone.own, @ruby, @otto)
-      and every reply in undone.replies { not is_by_a_person(reply, @ruby, @otto) }
+      and every reply in replies_in(undone) { not is_by_a_person(reply, @ruby, @otto) }
   }
+  claim @waiting.belongs_to(@history.game)
   // Neither builder changes hands during a session, and its seed stays the same.
   claim every method {
     @ruby == old @ruby and @otto == old @otto and @seed == old @seed
@@ -149,9 +150,9 @@ pub fn Session.respond(edit self, line: Str) -> Text? {
 fn Session.play_typed(edit self, line: Str) -> Text {
   move = notation.parse(@game(), line) catch mistake { return mistake.message }
   side = @game().mover()
-  told = @play(move) catch refusal { return narration.explain(refusal) }
+  @history.play(move) catch refusal { return narration.explain(refusal) }
   @waiting.give_way(side)
-  told
+  @tell_latest(1)
 }
 
 fn Session.undo(edit self) -> Text {
@@ -173,9 +174,8 @@ fn Session.redo(edit self) -> Text {
   first = @moves_made()
   @waiting.put_back(edit @history) catch refusal { return narration.explain_redo(refusal) }
 
-  var story = "Put back {narration.move_count(@moves_made() - first)}."
-  for i in first..@moves_made() { story += "\n{narration.describe_step(@history, i)}" }
-  @with_map(story)
+  count = @moves_made() - first
+  "Put back {narration.move_count(count)}.\n{@tell_latest(count)}"
 }
 
 pub fn Session.play_computer(edit self, level: Level) -> Text {
@@ -191,31 +191,19 @@ pub fn Session.play_computer(edit self, level: Level) -> Text {
 
   claim not @has_quit and @waiting == before.waiting
 
-  @play(@choose(level)) catch _ { panic("the computer only chooses fair moves") }
+  @history.play(@choose(level)) catch _ { panic("the computer only chooses fair moves") }
+  @tell_latest(1)
 }
 
 fn Session.choose(self, level: Level) -> Move {
   Computer.watching(@history, @seed).choose(@game(), level)
 }
 
-fn Session.play(edit self, move: Move) -> Text {
-  claim succeeds == ((old @history.game).refusal(move) is none)
-  claim if succeeds {
-    @game() == (old @history.game).after(move)
-  } else {
-    identical(self, old self)
-  }
-
-  claim if succeeds { is_recorded(old self, move, self) }
-  claim @has_quit == old @has_quit and @waiting == old @waiting
-
-  before = @game()
-  @history.play(move)
-  @with_map(narration.describe(before, move, @game()))
-}
-
-// The map waits until a person has to move or someone wins, unless they're only watching.
-fn Session.with_map(self, story: Str) -> Text {
+// Tells this many of the latest moves. The map waits until a person has to move or someone wins,
+// unless they're only watching.
+fn Session.tell_latest(self, count: Int) -> Text {
+  first = @moves_made() - count
+  story = List.filled_by(count, i => narration.describe_step(@history, first + i)).join("\n")
   if @is_watched() or @computer_level() is none { "{story}\n{@map()}" } else { story }
 }
 

@@ -162,7 +162,7 @@ fn let_computer_play(edit session: Session) {
 
 // The moves that wait from each undo, with the latest undo's last.
 fn waiting_steps(session: Session) -> List<List<Step>> {
-  session.waiting.undos.map(undone => [undone.own] + undone.replies)
+  session.waiting.undos.map(undone => [undone.own] + (undone.replies?.steps else []))
 }
 
 fn check_back_at(session: Session, earlier: Session, waiting: [List<Step>]) {
@@ -345,26 +345,20 @@ test "after a correction, only the person's move goes back, and the computer cho
   expect session == after_typing(start, ["wheel f 3", "wade"])
 }
 
-// Ruby makes four deliveries, while Otto wheels to and fro.
-fn four_deliveries(first_load: Int) -> History {
-  trip = ["wheel b 0", "wheel y 0", "wheel y 0", "wheel w 3"]
-  first = after_typing(against(:human), ["wheel w {first_load}"])
-  after_typing(after_typing(after_typing(first, trip), trip), trip).history
-}
+test "a move that a correction has made a winning one is put back, and nothing after it" {
+  // Ruby makes four deliveries, while Otto wheels to and fro.
+  trip: List<Str> = ["wheel b 0", "wheel y 0", "wheel y 0", "wheel w 3"]
+  later = trip + trip + trip
+  eleven = after_typing(after_typing(against(:human), ["wheel w 2"]), later + ["wade"])
+  twelve = after_typing(after_typing(against(:human), ["wheel w 3"]), later)
 
-test "a move that now wins is put back, and the reply to it isn't" {
-  var eleven = four_deliveries(2)
-  eleven.play(:wade)
-  twelve = four_deliveries(3)
-  var waiting = Waiting.new()
-  waiting.take_back(edit eleven, 12)
-  var session = Session { ..against(:easy), history: twelve, waiting }
-  session.history.rewind(12)
-
+  var session = after_typing(after_typing(eleven, List.filled(14, "undo")), ["wheel w 3"])
+  session = after_typing(session, List.filled(11, "redo"))
   told = session.respond("redo")
   expect told
     == "Put back 1 move.\nRuby wheels 3 bricks along yard-a-d-e-wall, and stacks the load!\n{session.map()}"
-  expect session == Session { ..against(:easy), history: twelve }
+  expect session.history == twelve.history
+  check_refused(edit session, "redo", "The game is over.")
 }
 
 // What the model remembers of a move: who made it, and which plank a lay put down.
@@ -413,13 +407,10 @@ test "any mix of moves, undos and redos goes as in a plain model" (seed: Int, co
       }
       1 => {
         _ = session.respond("redo")
-        made = deeds.size
-        for deed in waiting[mover].last() else [] {
-          if not can_be_done(start, deeds + [deed]) { break }
-          deeds.push(deed)
+        if waiting[mover].last() is some(next) and can_be_done(start, deeds + next) {
+          deeds += next
+          _ = waiting[mover].pop()
         }
-
-        if deeds.size > made { _ = waiting[mover].pop() }
       }
       else => {
         move = rng.choice(moves.listed(session.game())) else continue

@@ -6,6 +6,10 @@ spec fn is_by_a_person(step: Step, ruby: Player, otto: Player) -> Bool {
   (if step.before.mover() == :ruby { ruby } else { otto }) == :human
 }
 
+spec fn replies_in(undone: Undone) -> [Step] {
+  if undone.replies is some(replies) { replies.steps } else { [] }
+}
+
 // The move follows all the earlier ones, with the position that it was made from.
 spec fn is_recorded(before: Session, move: Move, now: Session) -> Bool {
   now.history.steps == before.history.steps + [Step { before: before.history.game, move }]
@@ -23,7 +27,7 @@ spec fn waiting_after_next(session: Session) -> [Undone] {
 spec fn is_replaced(before: Session, now: Session) -> Bool {
   rest = waiting_after_next(before)
   now.waiting.undos.size == rest.size and every i, undone in now.waiting.undos {
-    undone.own == rest[i].own and undone.replies.is_empty()
+    undone.own == rest[i].own and undone.replies is none
   }
 }
 
@@ -41,20 +45,21 @@ spec fn is_undone(before: Session, now: Session) -> Bool {
     and now.waiting.undos.size == earlier.size + 1
     and now.waiting.undos[..earlier.size] == earlier
     and now.waiting.undos[earlier.size].own == steps[kept]
-    and now.waiting.undos[earlier.size].replies == steps[kept + 1..]
+    and replies_in(now.waiting.undos[earlier.size]) == steps[kept + 1..]
     and every i in kept..steps.size {
       (before.player(steps[i].before.mover()) == :human) == (i == kept)
     }
 }
 
-// The mover's next waiting move is put back, with the replies to it as far as they fit, and they no
+// The mover's next waiting move is put back, with every reply that waits with it, and they no
 // longer wait. If there's no such move, or it doesn't fit, nothing has changed.
 spec fn is_redone(before: Session, now: Session) -> Bool {
   at = before.waiting.find_next(before.history.game.mover()) else return now == before
   undone = before.waiting.undos[at]
   if not fits(undone.own, before.history.game) { return now == before }
 
-  is_put_back(before.history, [undone.own] + undone.replies, now.history)
+  own = Step { before: before.history.game, move: undone.own.move }
+  now.history.steps == before.history.steps + [own] + replies_in(undone)
     and now.waiting.undos == waiting_after_next(before)
 }
 
@@ -86,10 +91,8 @@ proof fn redo_reverses_undo(start: Session, undone: Session, ready: Session, red
 
   claim redone.history == start.history and redone.waiting == start.waiting
 
-  retraces(
-    start.history,
-    ready.history,
-    redone.history,
-    start.history.steps.size - ready.history.steps.size,
-  )
+  // A history's last move decides its position.
+  last = start.history.steps[start.history.steps.size - 1]
+  prove redone.history.steps[start.history.steps.size - 1] == last
+  prove redone.history.game == last.before.after(last.move)
 }
