@@ -152,7 +152,7 @@ fn Session.play_typed(edit self, line: Str) -> Text {
   side = @game().mover()
   @history.play(move) catch refusal { return narration.explain(refusal) }
   @waiting.give_way(side)
-  @tell_latest(1)
+  @tell_last_move()
 }
 
 fn Session.undo(edit self) -> Text {
@@ -174,8 +174,9 @@ fn Session.redo(edit self) -> Text {
   first = @moves_made()
   @waiting.put_back(edit @history) catch refusal { return narration.explain_redo(refusal) }
 
-  count = @moves_made() - first
-  "Put back {narration.move_count(count)}.\n{@tell_latest(count)}"
+  var story = "Put back {narration.move_count(@moves_made() - first)}."
+  for i in first..@moves_made() { story += "\n{narration.describe_step(@history, i)}" }
+  @with_map(story)
 }
 
 pub fn Session.play_computer(edit self, level: Level) -> Text {
@@ -192,18 +193,19 @@ pub fn Session.play_computer(edit self, level: Level) -> Text {
   claim not @has_quit and @waiting == before.waiting
 
   @history.play(@choose(level)) catch _ { panic("the computer only chooses fair moves") }
-  @tell_latest(1)
+  @tell_last_move()
 }
 
 fn Session.choose(self, level: Level) -> Move {
   Computer.watching(@history, @seed).choose(@game(), level)
 }
 
-// Tells this many of the latest moves. The map waits until a person has to move or someone wins,
-// unless they're only watching.
-fn Session.tell_latest(self, count: Int) -> Text {
-  first = @moves_made() - count
-  story = List.filled_by(count, i => narration.describe_step(@history, first + i)).join("\n")
+fn Session.tell_last_move(self) -> Text {
+  @with_map(narration.describe_step(@history, @moves_made() - 1))
+}
+
+// The map waits until a person has to move or someone wins, unless they're only watching.
+fn Session.with_map(self, story: Str) -> Text {
   if @is_watched() or @computer_level() is none { "{story}\n{@map()}" } else { story }
 }
 
