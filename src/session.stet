@@ -26,12 +26,13 @@ pub type Session {
   pub readonly waiting: Waiting = Waiting.new(),
   has_quit: Bool = false,
 }
-  // Each undo took one move of a person, and then only the computer's. So `redo`, which puts the
-  // first back or changes nothing, never loses a person's move.
+  // Each undo took one move of a person, and then only the computer's. So forgetting the
+  // replies never loses a person's move.
   claim every undone in @waiting.undos {
     is_by_a_person(undone.own, @ruby, @otto)
       and every reply in replies_in(undone) { not is_by_a_person(reply, @ruby, @otto) }
   }
+  // Replies only ever go back in the game that they were made in.
   claim @waiting.belongs_to(@history.game)
   // Neither builder changes hands during a session, and its seed stays the same.
   claim every method {
