@@ -44,15 +44,16 @@
 - It stops the same winning threat as often as you make it. Otherwise it avoids a position like one
   that it has seen, so that it doesn't stall by stealing the same plank for ever, or by carrying
   about one that it can't lay.
-- In a standoff, finishing the game comes before keeping an earlier choice. After ten like positions,
-  it tells them apart by their planks' lengths and the spans in use too, to find the way out.
+- In a standoff, finishing the game comes before keeping an earlier choice. After ten like
+  positions, it tells them apart by their planks' lengths and the spans in use too, to find the way
+  out.
 
 ### Waiting moves
 - The moves that `undo` takes back wait for `redo`, and aren't saved. Only `undo`, `redo` and a move
   that a person types change what's waiting.
 - `redo` puts back the next waiting move of the builder whose turn it is, with any replies that wait
-  with it, even ones that the computer wouldn't choose. If it's then the computer's turn, it moves as
-  usual, and the map waits until it has.
+  with it, even ones that the computer wouldn't choose. If it's then the computer's turn, it moves
+  as usual, and the map waits until it has.
 - A move's route, load and plank are never changed to fit. If it's no longer fair, or would lay a
   plank of another length, or only the other person's moves are waiting, `redo` says why and changes
   nothing.
@@ -60,27 +61,28 @@
   also forgets all of the computer's waiting moves, even if it's the same move as before.
 
 ### Kept files and records
-- Nothing is saved without `save` or `--resume`. Resuming alone doesn't write, so a change of players
-  reaches the record at the next move, undo, redo or `save`. That also puts a record that was edited
-  by hand into the usual form.
+- Nothing is saved without `save` or `--resume`. Resuming alone doesn't write, so a change of
+  players reaches the record at the next move, undo, redo or `save`. That also puts a record that
+  was edited by hand into the usual form.
 - `save` refuses any name that exists, even as a folder or a broken link, unless the game is being
-  kept under it. Names are compared as they're spelled, so `./game.txt` isn't `game.txt`. A refused or
-  failed `save` doesn't change where the game is kept, but one that leaves its new file behind has
-  used up that name.
+  kept under it. Names are compared as they're spelled, so `./game.txt` isn't `game.txt`. A refused
+  or failed `save` doesn't change where the game is kept, but one that leaves its new file behind
+  has used up that name.
 - A kept file counts as changed unless it holds just what the game last left there, so an earlier
   version of the same game does too. If a write fails and the file then can't be read, both the old
   record and the new count as the game's own, until it next can be. A removed file is made again.
-- A write fails if another game holds the file for over a second, and the next ones don't wait at all
-  until one finds it free. After any failed update, the next one writes the whole record.
+- A write fails if another game holds the file for over a second, and the next ones don't wait at
+  all until one finds it free. After any failed update, the next one writes the whole record.
 - A record is written to a hidden file beside it, and then renamed. If the program is killed just
   then, the next write clears the hidden file away.
 - A record may have blank lines, either case, a byte order mark at its start, and moves in any form
-  that could be typed. Its four opening lines come in a fixed order, and have to be right even if the
-  options replace its players. If it ends before them, the missing line is the one after its last.
+  that could be typed. Its four opening lines come in a fixed order, and have to be right even if
+  the options replace its players. If it ends before them, the missing line is the one after its
+  last.
 
 ### Commands
 - Commands can be in either case.
 - After a win in which a person plays, only `undo`, `history`, `save`, `map`, `rules`, `help` and
   `quit` work. Two computers stop at the result.
-- A win, `quit` and the end of the input all exit with 0. A bad option, unreadable input, or a bad or
-  unreadable record exits with 2.
+- A win, `quit` and the end of the input all exit with 0. A bad option, unreadable input, or a bad
+  or unreadable record exits with 2.

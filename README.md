@@ -1,27 +1,72 @@
 # Planks Across the Mud
 
-A wheelbarrow race for the terminal. Ruby and Otto each have 12 bricks to get from the yard to the
-wall, over seven planks that they share. On each turn you wheel a load, lift a plank or lay one. One
-plank bears 4 bricks over a short gap, 3 over a medium one and 2 over a long one, and a doubled span
-bears twice that. The span that you last laid or crossed is in use, but the rest of your way back
-can be carried off. You can always wade home, at a cost of three turns.
+Planks Across the Mud is a wheelbarrow race that you play in a terminal, against the computer or a
+friend. Two builders, Ruby and Otto, each have 12 bricks to get from the yard to the wall, across a
+muddy site with six firm supports. They share seven planks, so the road that you build can carry
+your rival too, and your way back can be carried off. The first to stack all 12 bricks wins.
 
-## Playing
+## Building and starting it
+
+With the Stet toolchain installed, `stet build` writes the program to tmp/main.
 
     stet build
     tmp/main                            # you're Ruby, against the computer, on a random site
     tmp/main --seed 1 --otto hard       # a site that you can play again, and a harder rival
     tmp/main --otto human               # two people
     tmp/main --ruby hard --otto easy    # watch the computer
-    tmp/main --resume game.txt          # carry on with a saved game
 
-Either builder can be `human`, `easy`, `normal` or `hard`, and Ruby goes first. In the game, type
-`rules` for the rules, `help` for the commands, `moves` for your choices, or `hint`. To win sooner or
-lose later, the computer or a hint may take a route that `moves` doesn't list, as in
-`Try: wheel yard-b-e-wall-e 3`, which doubles back to leave e-wall in use.
+Either builder can be `human`, `easy`, `normal` or `hard`. In the game, type `rules` for the rules,
+`help` for the commands, `moves` for your choices, or `hint` for the move that the computer would
+make.
 
-With `tmp/main --seed 1`, typing `wheel f 3` gives:
+## How to play
 
+Ruby goes first. On each turn you make one of four moves.
+
+- `wheel f 3` loads 3 bricks and wheels them to the support f. A barrow takes up to 6, and is only
+  loaded in the yard. It goes any distance in one turn, so long as every span bears the load and
+  your rival isn't standing on a support on the way. One plank bears 4 bricks over a short gap, 3
+  over a medium one and 2 over a long one, and a doubled span bears twice that.
+- `lift c-f` picks up a plank from a gap beside you. From the yard you can also reach the rack, or
+  winch a plank in from any gap. You can carry one at a time.
+- `lay e-f` puts your plank across a gap beside you, if it's long enough.
+- `wade` takes you back to the yard from anywhere, at a cost of three turns. Your load goes back on
+  your pile, and your plank goes on the rack.
+
+The span that you last laid or crossed is *in use*, and your rival can't lift from it. `moves` lists
+one shortest route to each spot, but you can spell out another to leave a different span in use, as
+in `wheel yard-c-f-c 3`. There's no draw, and no limit on turns.
+
+## An example
+
+This command makes Ruby's first move, saves the game in game.txt and quits:
+
+    printf 'wheel f 3\nsave game.txt\nquit\n' | tmp/main --seed 1
+
+It prints:
+
+    PLANKS ACROSS THE MUD (seed 1)
+    Be first to wheel 12 bricks from the yard to the wall. On each turn, wheel,
+    lift a plank or lay one. If you're stranded, wade back, at a cost of 3 turns.
+    On the map, "short M:4" is a short gap with a Medium plank, and bears 4 bricks.
+    Type rules to learn the game, help for the commands, or moves for your choices.
+
+     YARD |   ~        ~               ~      ~              ~      ~   | WALL
+          | . .  long . . . ( a ) . . medium  . . ( d ) . .  short  . . |
+          | ~      ~          |    ~          ~     :     ~        ~    |
+          |    ~         medium M:3     ~        medium        ~      ~ |
+          |          ~    ~   |    ~       ~        :    ~        ~     |
+      @&  |--- short S:4 ---( b ) . .  long . . . ( e ) . . medium  . . |
+          |  ~         ~      |      ~         ~    :       ~       ~   |
+          |      ~       medium L:3      ~       medium         ~       |
+          | ~           ~     |   ~          ~      :     ~          ~  |
+          |-- medium M:3 ---( c )--- short L:4 ---( f ) . .  long . . . |
+          |    ~      ~             ~       ~              ~      ~     |
+     Rack: short, medium
+     @ Ruby  pile 12  barrow 0  stack [............] 0/12
+     & Otto  pile 12  barrow 0  stack [............] 0/12
+
+    Turn 1. Your move, Ruby (@).
     Ruby wheels 3 bricks along yard-c-f.
     Otto winches in a long plank from b-c.
 
@@ -40,36 +85,32 @@ With `tmp/main --seed 1`, typing `wheel f 3` gives:
      @ Ruby  pile 9   barrow 3  stack [............] 0/12
      & Otto  pile 12  barrow 0  stack [............] 0/12  has a long plank
 
-`short L:4@` is a short gap with a long plank across it, which bears 4 bricks and which Ruby is
-using. That plank would reach the wall, but over that long gap it would bear only 2 of her 3 bricks.
-So she has to find a second long plank, or go round by e with `lift c-f` and `lay e-f`.
+    Turn 2. Your move, Ruby (@).
+    Keeping this game in game.txt.
+    Turn 2. Your move, Ruby (@).
+    Tools down. The game is left unfinished.
 
-## Undo, redo, history and saving
+Ruby is `@` and Otto is `&`. `short L:4@` is a short gap with a long plank across it, which bears 4
+bricks and which Ruby is using. That plank would reach the wall, but over that long gap it would
+bear only 2 of her 3 bricks. So she has to find a second long plank, or go round by e with
+`lift c-f` and `lay e-f`. To carry on from there, run:
 
-These cost no turn. All but `redo` also work after a win, when the game waits for you to `quit`.
+    tmp/main --resume game.txt
+
+## Taking moves back, and saving
+
+These commands cost no turn. NOTES.md has their fine points.
 
 - `undo` takes back the latest move of a builder whom a person now plays, and every move since. You
   can repeat it, back to the start.
-- `redo` puts back the next waiting move of the builder whose turn it is, and any of the computer's
-  that were taken back with it, just as they were made. Repeat it to work through the earlier undos.
-  Moves that are waiting for it aren't saved.
+- `redo` puts those moves back, one undo at a time. You can also type a better move in place of one,
+  and then `redo` your later ones, to which the computer replies afresh.
 - `history` tells every move that stands.
-- `save FILE` writes a record of the game, and updates it after every move, undo and redo. It
-  refuses a name that another file has. If a write fails, another game holds the file for over a
-  second, or something else has changed it, you're told `Couldn't save to FILE.` and play on. Later
-  updates catch up if the file is unchanged, or you can save under another name.
-
-A move that you type takes the place of your own next waiting move, if you have one, and never the
-other person's. So after three undos you can type a corrected move, and `redo` twice for the later
-ones. The computer's waiting moves are all forgotten when you type one. It replies afresh to each
-that you put back, just as if you'd played straight through.
-
-A correction can spoil a later move, so that it's no longer fair, or would lay a plank of another
-length. Then `redo` says why and changes nothing, and you can type another in its place. It also
-refuses if only the other person's moves are waiting.
+- `save FILE` writes a record of the game to a new file, and updates it after every move, undo and
+  redo. If it can't, you're told `Couldn't save to FILE.` and play on.
 
 `--resume FILE` carries on from a record, and keeps the game in that file. `--ruby` and `--otto`
-replace its players, and `--seed` can't be used with it. A record is plain text:
+replace its players, and `--seed` can't be used with it. The example's record is:
 
     planks record
     seed 1
@@ -78,11 +119,8 @@ replace its players, and `--seed` can't be used with it. A record is plain text:
     wheel yard-c-f 3
     lift b-c long
 
-You can edit it, with blank lines, either case, and moves in any form that you could type. If a line
-is wrong or a move isn't fair, the whole record is refused, with the line's number and the reason.
-
-A record is written to a hidden file beside it, and then renamed. If the program is killed just
-then, the record is whole, and the next write clears the hidden file away.
+You can edit a record by hand. If a line is wrong or a move breaks the rules, the whole record is
+refused, with the line's number and the reason.
 
 ## What's proved
 
@@ -108,7 +146,9 @@ claims are mostly in src/game.stet and src/timber.stet.
 - A stack only grows by a load wheeled to the wall. A full one wins, and nobody moves after that.
 - Checking and making a move always ends, and can't crash in a game of fewer than 2^56 turns.
 
-Turns, undo and redo (src/session.stet, src/history.stet and src/record.stet):
+The claims about turns, undo and redo are in src/session.stet, src/session_spec.stet,
+src/waiting.stet, src/history.stet and src/record.stet. A move that has been taken back is *waiting*
+for `redo`.
 
 - Apart from `redo`, a line that you type makes at most one move, and on its own turn the computer
   makes exactly one. Both have to be fair, and the computer never chooses a move that's refused.
@@ -126,11 +166,11 @@ Turns, undo and redo (src/session.stet, src/history.stet and src/record.stet):
   and length of plank. If there's none, or it can't be made that way, nothing changes. Any replies
   that wait with it all follow, just as they were made.
 - A move that you type forgets your own next waiting move, even if `redo` has refused it, and all of
-  the computer's, and no others. Refused moves, the computer's moves and commands other than `undo`
-  and `redo` leave what's waiting alone.
+  the computer's, and no others. The computer's moves leave what's waiting alone, and so does any
+  line but `undo` and `redo` that makes no move.
 - Whatever one person types, the other's moves keep waiting.
 
-Saving (src/keeper.stet and src/main.stet):
+The claims about saving are in src/keeper.stet and src/main.stet.
 
 - A `save` that's refused or fails doesn't change the name that the game is kept under.
 - A `save` to any other name can only make a new file. That later updates harm no other file, and
@@ -144,31 +184,50 @@ or what's written in a record, or of how the main loop passes your lines to the 
 
 ## What's only tested
 
-- That the table of gaps is right, and how a site is laid out.
-- That the options choose the players, that a line is read as the move that you meant and that move
-  is made, and the reason that's given for a refusal.
-- That `wheel` finds a shortest route if there is one, and that no lift, lay or destination is
-  missed when moves are listed. These and the rules are compared with a separate model, over random
-  games and over whole games to the win. `moves` shows only that one route, though another that you
-  spell out may leave a different span in use.
-- That a record reads back as the very game that was written, which records are refused and at what
-  line, that 10,000 moves resume within a second, and that a resumed game has no moves waiting.
-- That the computer plays the same after an undo, a correction or a resume. Its choices and hints
-  are worked out from the seed and the history alone.
-- That the file is updated after every move, undo and redo, and left alone if something else has
-  changed it, even to an earlier version. This is tried on any mix of changes and failed writes.
-- That a kill, a power cut or a failing disk leaves a whole record, and that a suspended game
-  doesn't freeze another. These are tried in a simulation.
-- All that's printed, including that the map shows every plank and brick, and the exit codes.
-- That the computer and hints win as soon and lose as late as any fair moves allow, as far as they
-  look and whatever they've seen before. Endgames are compared with a separate solver, which tries
-  every route for both builders. That a hint takes under two seconds is tried at every move of one
-  game.
-- That the computer delivers, steals and finishes its games. It's played against itself, and against
-  five rivals who only steal, hoard or block (src/rivals.tests). The easy level is tried on
-  generated sites, normal on ten and hard on one. A cleverer rival might still hold it off for ever,
-  and so might a standoff in which every way out loses.
+Tests check these on the cases that they try, and no proof covers them.
+
+- The table of gaps is right, and a site is laid out as NOTES.md says.
+- The options choose the players, a line is read as the move that you meant and that move is made,
+  and a refusal gives the right reason.
+- `wheel` finds a shortest route if there is one, and `moves` misses no lift, lay or destination.
+  These and the rules are compared with a separate model, over random games and over whole games to
+  the win.
+- A record reads back as the very game that was written, and a bad one is refused at the right line.
+  A record of 10,000 moves resumes within a second, and a resumed game has no moves waiting.
+- The computer plays the same after an undo, a correction or a resume.
+- The file is updated after every move, undo and redo, and left alone if something else has changed
+  it, even to an earlier version. This is tried on any mix of changes and failed writes.
+- A kill, a power cut or a failing disk leaves a whole record, and a suspended game doesn't freeze
+  another. These are tried in a simulation.
+- The right words are printed, the map shows every plank and brick, and the exit codes are right.
+- The computer and hints win as soon and lose as late as any fair moves allow, as far as they look
+  and whatever they've seen before. Endgames are compared with a separate solver, which tries every
+  route for both builders. A hint is timed at every move of one game, and takes under two seconds.
+- The computer delivers, steals and finishes its games. It's played against itself, and against five
+  rivals who only steal, hoard or block (src/rivals.tests). Against them, the easy level is tried on
+  generated sites, normal on ten and hard on one.
+
+A game isn't sure to end. A cleverer rival might hold the computer off for ever. And if every way
+out of a standoff loses, the computer still loses as late as it can, so that game would go on for
+ever. No such standoff has been found.
 
 Apart from checking and making a move, it isn't proved that the program can't crash, or that the
 computer's search ends. Indexes and sums that the compiler couldn't prove safe are checked as it
 runs.
+
+## Working on it
+
+`stet test` runs the tests. Before a change lands, `stet prove --thorough` and
+`stet test --thorough --scripts` have to pass. NOTES.md has the rules that a change has to keep.
+
+- The rules are in src/game.stet, on top of src/timber.stet and src/site.stet.
+- src/session.stet answers each line. It keeps the moves that stand in src/history.stet, and those
+  that were taken back in src/waiting.stet.
+- src/computer.stet chooses a move by the estimates of src/planner.stet, and src/endgame.stet checks
+  for a sooner win or a later loss. Both look ahead with src/search.stet.
+- Only src/main.stet reads lines and prints, and only src/keeper.stet writes files.
+- A module's tests are beside it. The owner's examples are in src/examples/, and the scripts in
+  test/ try the built program.
+
+src/fairness.stet, the spec functions, and the tests' models and solver say things a second time on
+purpose. Keep them apart from the code that they check.
