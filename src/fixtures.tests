@@ -1,4 +1,5 @@
-// A fixed site for the tests, whose gaps are short, medium and long like this:
+// Games and records that the tests share. On the fixed site, the gaps are short, medium and long
+// like this:
 //
 //          .--S-- a --M-- d --L--.
 //          |      S       M      |
